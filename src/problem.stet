@@ -1,0 +1,11 @@
+// The reasons why a reply can't be built.
+
+pub type Problem = | invalid_message_id(Text)
+
+Problem is Shown {
+  fn text(self) -> Text {
+    match self {
+      :invalid_message_id(id) => "the message ID {id} can't be written in a header"
+    }
+  }
+}

@@ -1,0 +1,70 @@
+// Extends the chain of message references, as in RFC 5322, section 3.6.4.
+
+import ./problem { Problem }
+
+// A chain needs room for both its first message and its latest.
+pub type MaxReferences = Int where it >= 2
+
+// The IDs have no angle brackets.
+pub data Thread { in_reply_to: Text?, references: List<Text> }
+
+// Takes the threading headers of the message that's being answered, and returns the reply's.
+pub fn extend(
+  message_id: Str,
+  in_reply_to: [Text],
+  references: [Text],
+  limit: MaxReferences,
+) -> Thread {
+  parent = read_id(message_id)
+  var ancestors = read_ids(references)
+  if ancestors.is_empty() {
+    // Several IDs in In-Reply-To are several parents, which don't form a chain.
+    parents = read_ids(in_reply_to)
+    if parents.size == 1 { ancestors = parents }
+  }
+
+  Thread { in_reply_to: parent, references: shorten(chain(ancestors, parent), limit) }
+}
+
+// Lists each message once, with the parent last, which is where mail clients look for it.
+fn chain(ancestors: [Text], parent: Text?) -> List<Text> {
+  claim every id in ancestors { result.has(id) }
+  claim every id in result { ancestors.has(id) or id == parent }
+  claim if parent is some(id) { result.last() == id }
+  claim if ancestors.first() is some(root) and root != parent { result.first() == root }
+
+  var ids = List<Text>(), seen = Set<Text>()
+  for id in ancestors {
+    if id != parent and seen.add(id) { ids.push(id) }
+  }
+
+  if parent is some(id) { ids.push(id) }
+  ids
+}
+
+// Drops the oldest messages, apart from the one that began the thread.
+fn shorten(ids: [Text], limit: MaxReferences) -> List<Text> {
+  claim result.size == min(ids.size, limit)
+  claim result.first() == ids.first() and result.last() == ids.last()
+  claim every back in 1..result.size { result[result.size - back] == ids[ids.size - back] }
+
+  if ids.size <= limit { return copy ids }
+  var kept: List<Text> = [ids[0]]
+  kept.extend(ids[ids.size - (limit - 1)..])
+  kept
+}
+
+fn read_ids(written: [Text]) -> List<Text> { written.filter_map(id => read_id(id)) }
+
+// Returns none for an empty ID. One without an @ is accepted, since real mailers write those.
+fn read_id(written: Str) -> Text? {
+  id = written.trim().trim_prefix("<").trim_suffix(">").trim()
+  if id.is_empty() { return none }
+
+  // These would end the ID or its header early, and what follows would be read as another.
+  if id.has_controls() or id.chars.any(c => c.is_space() or c is '<' | '>') {
+    fail Problem.invalid_message_id(written)
+  }
+
+  id
+}

@@ -1,0 +1,39 @@
+test "the parent is added to the end of its own references" {
+  expect extend("<c@x>", ["b@x"], ["a@x", " <b@x> "], 20)
+    == Thread { in_reply_to: "c@x", references: ["a@x", "b@x", "c@x"] }
+}
+
+test "a lone In-Reply-To stands in for missing references" {
+  expect extend("c@x", ["b@x"], [], 20).references == ["b@x", "c@x"]
+  expect extend("c@x", ["a@x", "b@x"], [], 20).references == ["c@x"]
+}
+
+test "a message with no ID passes on its references" {
+  expect extend(each("", " ", "<>"), [], ["a@x"], 20)
+    == Thread { in_reply_to: none, references: ["a@x"] }
+}
+
+test "a message is listed once, even if it refers to itself" {
+  expect extend("c@x", [], ["a@x", "c@x", "b@x", "a@x"], 20).references == ["a@x", "b@x", "c@x"]
+}
+
+test "a long chain keeps its first and latest messages" {
+  expect extend("e", [], ["a", "b", "c", "d"], 5).references == ["a", "b", "c", "d", "e"]
+  expect extend("e", [], ["a", "b", "c", "d"], 4).references == ["a", "c", "d", "e"]
+  expect extend("e", [], ["a", "b", "c", "d"], 2).references == ["a", "e"]
+}
+
+test "a thread keeps its root however many replies it gets" {
+  var references = List<Text>()
+  for number in 0..50 {
+    references = extend("{number}@x", [], references, 4).references
+  }
+
+  expect references == ["0@x", "47@x", "48@x", "49@x"]
+}
+
+test "an ID that would break its header is refused" {
+  id = each("a@x>\r\nBcc: <spy@y", "<a@x> <b@x>", "a b@x", "a\u{2028}b@x", "a\u{0}@x")
+  expect extend(id, [], [], 20) fails Problem.invalid_message_id(id)
+  expect extend("c@x", [], [id], 20) fails Problem.invalid_message_id(id)
+}
