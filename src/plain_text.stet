@@ -1,0 +1,19 @@
+// Removes the characters that could start a line where we didn't mean one to start.
+
+// Returns the text on one line, with single spaces between its words, as a header needs it.
+pub fn one_line(text: Str) -> Text { without_controls(text).words().list().join(" ") }
+
+// Puts a space in place of each control character or line separator, apart from tabs and line
+// feeds.
+pub fn without_controls(text: Str) -> Text {
+  var plain = ""
+  for c in text.chars {
+    plain.push_char(if is_hazard(c) { ' ' } else { c })
+  }
+
+  plain
+}
+
+fn is_hazard(c: Char) -> Bool {
+  c is '\u{0}'..='\u{8}' | '\u{b}'..='\u{1f}' | '\u{7f}'..='\u{9f}' | '\u{2028}' | '\u{2029}'
+}

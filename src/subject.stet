@@ -1,0 +1,57 @@
+// Gives a reply's subject one "Re:", however many the thread has collected.
+
+import unicode
+import ./plain_text
+
+// What mail clients write for "Re" in other languages. The Italian "R" and the Finnish "VS" are
+// left out, since the first begins ordinary subjects and the second marks a forward in Norwegian.
+const reply_words: List<Text> = [
+  "re", "aw", "antw", "sv", "res", "rif", "odp", "ynt", "atb", "vá", "απ", "σχετ", "отв", "השב",
+  "回复", "回覆", "答复", "返信", "회신",
+]
+
+const counter_bytes = ascii_set("0123456789[]()^* ")
+
+pub fn for_reply(original: Str) -> Text {
+  line = plain_text.one_line(original)
+  var rest: Str = line, tags = Set<Str>()
+
+  // A mailing list puts its tag among the prefixes, as in "Re: [dev] Re: [dev] Plans".
+  loop {
+    decreases rest.size
+
+    if after_prefix(rest) is some(after) {
+      rest = after.trim_start()
+    } else if leading_tag(rest) is some(tag) {
+      tags.add(tag)
+      rest = rest[tag.size..].trim_start()
+    } else {
+      break
+    }
+  }
+
+  var subject = "Re:"
+  for tag in tags { subject.add(" {tag}") }
+  if not rest.is_empty() { subject.add(" {rest}") }
+  subject
+}
+
+// Strips one prefix such as "Re:", "RE :", "Re[2]:" or "回复：".
+fn after_prefix(subject: Str) -> Str? {
+  (word, after_word) = unicode.split_prefix_where(subject, c => unicode.is_letter(c))
+  if not reply_words.has(unicode.lower(word)) { return none }
+  at_colon = after_word.trim_start_chars(counter_bytes)
+  at_colon.strip_prefix(":") else at_colon.strip_prefix("：")
+}
+
+// Returns the "[dev]" of "[dev] Plans". Brackets that touch the next word are part of that word.
+fn leading_tag(subject: Str) -> Str? {
+  if not subject.starts_with("[") { return none }
+  end = (try subject.find(']')) + 1
+  after = subject[end..]
+  if after.is_empty() or after.starts_with(" ") or after_prefix(after) is not none {
+    subject[..end]
+  } else {
+    none
+  }
+}

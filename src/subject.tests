@@ -1,0 +1,32 @@
+expect for_reply("Plans") == "Re: Plans"
+expect for_reply("") == "Re:"
+expect for_reply("Re: re:") == "Re:"
+
+test "any run of reply prefixes becomes one" {
+  prefixes = each("Re: ", "RE:re: Re : ", "Re[2]: Re(3): Re^4: ", "AW: SV: Antw: ", "回复：ОТВ: ")
+  expect for_reply("{prefixes}Plans") == "Re: Plans"
+}
+
+test "a list's tag is kept once" {
+  expect for_reply("[dev] Re: [dev] RE: Plans") == "Re: [dev] Plans"
+  expect for_reply("[dev]Re: Plans") == "Re: [dev] Plans"
+  expect for_reply("Re: [dev] Re: [PATCH 1/2] Plans") == "Re: [dev] [PATCH 1/2] Plans"
+}
+
+test "what only looks like a prefix is kept" {
+  topic =
+    each("Review: plans", "Re-entry", "Re 2 things", "R: plots", "Fwd: Re: Plans", "[a]b", "[a")
+  expect for_reply(topic) == "Re: {topic}"
+}
+
+test "a line break can't start another header" {
+  gap = each("\r\n", "\r", "\n\t", "\u{85}", "\u{2028}", "\u{0}")
+  expect for_reply("Plans{gap}Bcc: spy@x") == "Re: Plans Bcc: spy@x"
+}
+
+test "a subject stops changing after the first reply" (pieces: List<u8>, topic: Text) {
+  parts = ["Re:", "aw", ":", " ", "[dev]", "[", "]", "2", "Fwd:"]
+  subject = for_reply(pieces.map(piece => parts[piece % 9]).join("") + topic)
+  expect for_reply(subject) == subject
+  expect not subject.has_controls()
+}
