@@ -1,0 +1,82 @@
+// Compares mail addresses, and writes them in headers.
+
+import smtp
+import unicode
+import ./plain_text
+import ./problem { Problem }
+
+// A person or a list. The name is decoded text, and the address has no angle brackets.
+pub data Mailbox { name: Text = "", address: Text }
+
+const atom_marks = ascii_set("!#$%&'*+-/=?^_`\{|}~")
+
+// Returns a text that's the same for every spelling of one address.
+//
+// The standard lets a host tell Ann@ from ann@, but hosts don't, and people type both.
+pub fn key(address: Str) -> Text {
+  lower = unicode.nfc(unicode.lower_simple(address.trim()))
+  (local, after_at) = lower.cut_last('@')
+  domain = after_at else return lower
+  "{unquoted(local) else local}@{ascii_domain(domain.trim_suffix("."))}"
+}
+
+// Returns the mailbox in a form that's safe to put in a header. An address isn't repaired, since a
+// guess could send the reply to a stranger.
+pub fn Mailbox.checked(self) -> Mailbox {
+  claim if succeeds { result.address == @address }
+
+  if not is_address(@address) { fail Problem.invalid_address(@address) }
+  Mailbox { name: plain_text.one_line(@name), address: @address }
+}
+
+// Writes a checked mailbox as it appears in a header.
+pub fn Mailbox.header_text(self) -> Text {
+  if @name.is_empty() { return @address }
+  if @name.chars.all(c => c == ' ' or is_atom_char(c)) { return "{@name} <{@address}>" }
+  escaped = @name.replace(`\`, `\\`).replace(`"`, `\"`)
+  "\"{escaped}\" <{@address}>"
+}
+
+// Dots may stand anywhere in the local part, as they do in some real addresses.
+fn is_address(address: Str) -> Bool {
+  (local, after_at) = address.cut_last('@')
+  domain = after_at else return false
+  not address.has_controls()
+    and address.chars.all(c => c == ' ' or not c.is_space())
+    and (is_dotted_atoms(local) or unquoted(local) is not none)
+    and (is_dotted_atoms(domain) or is_address_literal(domain))
+}
+
+fn is_dotted_atoms(text: Str) -> Bool {
+  text.chars.any(c => c != '.') and text.chars.all(c => c == '.' or is_atom_char(c))
+}
+
+// Accepts a domain such as [192.0.2.1] or [IPv6:2001:db8::1].
+fn is_address_literal(domain: Str) -> Bool {
+  inside = domain.strip_prefix("[")?.strip_suffix("]") else return false
+  not inside.is_empty() and inside.bytes.all(b => b.is_letter() or b.is_digit() or b is '.' | ':')
+}
+
+fn is_atom_char(c: Char) -> Bool {
+  Int(c) > 0x7f or c is 'a'..='z' | 'A'..='Z' | '0'..='9' or atom_marks.has(u8(Int(c)))
+}
+
+// Returns what a quoted local part stands for, or none if it isn't one quoted string.
+fn unquoted(local: Str) -> Text? {
+  inside = try local.strip_prefix("\"")?.strip_suffix("\"")
+  var text = "", is_escaped = false
+  for c in inside.chars {
+    if c == '"' and not is_escaped { return none }
+    is_escaped = c == '\\' and not is_escaped
+    if not is_escaped { text.push_char(c) }
+  }
+
+  if is_escaped { none } else { text }
+}
+
+// Spells müller.de as xn--mller-kva.de. The library only converts a domain as part of an address.
+fn ascii_domain(domain: Str) -> Text {
+  if domain.is_ascii() { return domain }
+  address = smtp.Address.parse_international("x@{domain}") else return domain
+  address.with_ascii_domain().as_str().trim_prefix("x@")
+}

@@ -1,0 +1,59 @@
+import extra/mime
+
+test "every spelling of an address has the same key" {
+  spelling = each("Ann@X.Test", " ann@x.test ", "ann@x.test.", `"ann"@x.test`, `"a\nn"@x.test`)
+  expect key(spelling) == "ann@x.test"
+  expect key("ZOË@Müller.de") == key("zoe\u{308}@xn--mller-kva.de")
+}
+
+test "addresses that may be different people have different keys" {
+  expect key(each("ann+shop@x.test", "a.nn@x.test", "ann@y.test", "änn@x.test"))
+    != key("ann@x.test")
+  expect key("ann@straße.de") != key("ann@strasse.de")
+}
+
+test "unusual addresses are accepted" {
+  address = each(
+    "o'hara+a=b@x.test",
+    "a..b.@docomo.ne.jp",
+    `"ann, \"a\" @ b"@x.test`,
+    "zoë@müller.de",
+    "root@localhost",
+    "ann@[192.0.2.1]",
+  )
+
+  expect Mailbox { address }.checked().header_text() == address
+}
+
+test "an address that's incomplete, or could be read as more than one, is refused" {
+  address = each(
+    "",
+    "root",
+    "@x.test",
+    "ann@",
+    "ann@.",
+    "ann@x.test, spy@y.test",
+    "Ann <ann@x.test>",
+    "ann@x.test\r\nBcc: spy@y.test",
+    `"a", "b"@x.test`,
+    `"ann\"@x.test`,
+    "\"a\u{2028}b\"@x.test",
+    "ann@[a,b]",
+  )
+
+  expect Mailbox { address }.checked() fails Problem.invalid_address(address)
+}
+
+fn written(name: Str) -> Text {
+  Mailbox { name, address: "ann@x.test" }.checked().header_text()
+}
+
+expect written("Ann Lee") == "Ann Lee <ann@x.test>"
+expect written(`Lee, "Ann" \`) == `"Lee, \"Ann\" \\" <ann@x.test>`
+expect written("Ann\r\nBcc: spy@y.test") == `"Ann Bcc: spy@y.test" <ann@x.test>`
+
+test "a mail parser finds just the one address, whatever the name" (pieces: List<u8>, rest: Text) {
+  parts = ["\"", "\\", ",", "<spy@y.test>", "(", ":", ";", "\n", "Ann"]
+  header = written(pieces.map(piece => parts[piece % 9]).join("") + rest)
+  expect mime.parse_mailboxes_strict(header).map(found => found.address) == ["ann@x.test"]
+}
