@@ -20,6 +20,10 @@ pub fn key(address: Str) -> Text {
   "{unquoted(local) else local}@{ascii_domain(domain.trim_suffix("."))}"
 }
 
+pub fn keys(mailboxes: [Mailbox]) -> Set<Text> { Set.of(mailboxes.map(each => key(each.address))) }
+
+pub fn Mailbox.is_among(self, others: Set<Text>) -> Bool { others.has(key(@address)) }
+
 // Returns the mailbox in a form that's safe to put in a header. An address isn't repaired, since a
 // guess could send the reply to a stranger.
 pub fn Mailbox.checked(self) -> Mailbox {

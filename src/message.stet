@@ -1,0 +1,24 @@
+// The message that's being answered.
+
+import ./mailbox { Mailbox }
+
+// Every text is already decoded. Leave out whatever the message doesn't have.
+pub data Message {
+  from: List<Mailbox>,
+  reply_to: List<Mailbox> = [],
+  to: List<Mailbox> = [],
+  cc: List<Mailbox> = [],
+  bcc: List<Mailbox> = [],
+  followup_to: List<Mailbox> = [],  // The Mail-Followup-To header.
+  list_post: Mailbox? = none,       // The address in the List-Post header, without its "mailto:".
+}
+
+// Returns everyone whom the message's readers can see in its headers.
+pub fn Message.visible(self) -> List<Mailbox> {
+  @from + @to + @cc + @reply_to + @followup_to + @mailing_list()
+}
+
+// Returns the list that the message came through, if there is one.
+pub fn Message.mailing_list(self) -> List<Mailbox> {
+  if @list_post is some(list) { [list] } else { [] }
+}
