@@ -1,16 +1,20 @@
 // The reasons why a reply can't be built.
 
 pub type Problem =
+  | no_own_address
   | no_recipients
   | not_from_a_list
+  | would_reveal_self
   | invalid_address(Text)
   | invalid_message_id(Text)
 
 Problem is Shown {
   fn text(self) -> Text {
     match self {
+      :no_own_address => "a reply needs an address to come from"
       :no_recipients => "the message names nobody to reply to"
       :not_from_a_list => "the message didn't come through a mailing list"
+      :would_reveal_self => "this reply would show that you got a blind copy (see may_reveal_self)"
       :invalid_address(address) => "{address} isn't a mail address"
       :invalid_message_id(id) => "the message ID {id} can't be written in a header"
     }
