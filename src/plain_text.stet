@@ -3,9 +3,15 @@
 // Returns the text on one line, with single spaces between its words, as a header needs it.
 pub fn one_line(text: Str) -> Text { without_controls(text).words().list().join(" ") }
 
+// Splits the text at LF, CR LF and CR.
+pub fn lines(text: Str) -> List<Text> {
+  plain = without_controls(text.replace("\r\n", "\n").replace("\r", "\n"))
+  plain.lines().map(line => copy line)
+}
+
 // Puts a space in place of each control character or line separator, apart from tabs and line
 // feeds.
-pub fn without_controls(text: Str) -> Text {
+fn without_controls(text: Str) -> Text {
   var plain = ""
   for c in text.chars {
     plain.push_char(if is_hazard(c) { ' ' } else { c })

@@ -1,0 +1,86 @@
+// Splits a body into passages, undoing the sender's wrapping.
+
+import unicode
+import ./plain_text
+import ./quote_marks { Format, Line }
+import ./shape
+
+// A paragraph, a list item, or a line that stands by itself. Its text is one line with no quote
+// marks. The author's own words have depth 0, what they quoted has depth 1, and so on.
+pub data Passage {
+  depth: Size,
+  text: Text,
+  follows_blank: Bool = false,
+  is_preformatted: Bool = false,
+}
+
+// Mail clients wrap fixed text somewhere between these columns.
+const narrowest_wrap = 65
+const widest_wrap = 80
+
+pub fn read(body: Str, format: Format) -> List<Passage> {
+  lines = plain_text.lines(body)
+  var passages = List<Passage>(), previous: Str? = none
+  for written in lines {
+    line = quote_marks.read(written, format)
+    if line.text.trim().is_empty() {
+      previous = none
+      continue
+    }
+
+    if previous is some(before)
+        and edit passages.last() is some(open)
+        and continuation(open, before, line, format) is some(more) {
+      open.text.add(more)
+      open.is_preformatted = false  // Its sender wrapped it, so we may too.
+    } else {
+      passages.push(Passage {
+        depth: line.depth,
+        text: line.text.trim_end(),
+        follows_blank: previous is none and not passages.is_empty(),
+        is_preformatted: shape.is_preformatted(line.text),
+      })
+    }
+
+    previous = written
+  }
+
+  passages
+}
+
+// Returns what a line adds to the open passage, or none if it begins another. `before` is the line
+// above it, as it was written.
+fn continuation(open: Passage, before: Str, line: Line, format: Format) -> Text? {
+  if line.depth != open.depth { return none }
+  above = quote_marks.read(before, format).text
+  if shape.may_be_quotation(above) or shape.may_be_quotation(line.text) { return none }
+
+  if format == :fixed {
+    is_wrapped = was_full(before, above, line.text) and may_continue(open, line.text)
+    return if is_wrapped { " " + line.text.trim() } else { none }
+  }
+
+  // A flowed line goes on if it ends with a space, unless it's the one above a signature.
+  if not above.ends_with(" ") or above == "-- " or line.text == "-- " { return none }
+  splits_word = format == :flowed_delsp and above.trim_end().size == above.size - 1
+  (if splits_word { "" } else { " " }) + line.text.trim_end()
+}
+
+// Returns true if a line seems to have ended only because the next word didn't fit on it.
+fn was_full(written: Str, text: Str, next: Str) -> Bool {
+  needed = unicode.display_width(written.trim_end()) + 1 + unicode.display_width(first_word(next))
+  needed > narrowest_wrap and unicode.display_width(text.trim_end()) <= widest_wrap
+}
+
+fn may_continue(open: Passage, text: Str) -> Bool {
+  word = first_word(text)
+  is_rule = word.starts_with("--") or word.starts_with("__")
+  is_label = word.ends_with(":") and word.get(0) is some('A'..='Z')
+  is_aligned = shape.indent(text) == 0 or shape.indent(text) == shape.margin_width(open.text)
+
+  is_aligned
+    and not (is_rule or is_label or shape.is_list_item(text))
+    and not (open.is_preformatted or shape.is_preformatted(text.trim_start_chars(" ")))
+}
+
+fn first_word(text: Str) -> Str { text.trim_start().cut(' ').0 }

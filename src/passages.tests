@@ -1,0 +1,57 @@
+// Describes each passage as its depth and its text.
+fn outline(body: Str, format: Format = :fixed) -> List<Text> {
+  read(body, format).map(passage => "{passage.depth} {passage.text}")
+}
+
+const full = "This line is so long that the next word would not have fitted onto"
+
+expect outline(each("", "\n \n", ">\n> > \n")).is_empty()
+
+test "blank lines separate passages" {
+  expect read("\na\n\n>\n> b\n>     c\n\n", :fixed) == [
+    Passage { depth: 0, text: "a" },
+    Passage { depth: 1, text: "b", follows_blank: true },
+    Passage { depth: 1, text: "    c", is_preformatted: true },
+  ]
+}
+
+test "a full line runs on, and a short one or an unwrapped one doesn't" {
+  expect outline("{full}\nit.\nThanks,\nAnn") == ["0 {full} it.", "0 Thanks,", "0 Ann"]
+  expect outline("> > {full}\n>> it.") == ["2 {full} it."]
+  expect outline("{full} {full}\nAnn") == ["0 {full} {full}", "0 Ann"]
+}
+
+test "lines of different depths are never joined" {
+  expect outline("> {full} \nit. \n>> Yes", each(Format.all)) == ["1 {full}", "0 it.", "2 Yes"]
+}
+
+test "a list item runs on under its text" {
+  expect outline("10. {full}\n    it.\n• {full}\n  it.") == ["0 10. {full} it.", "0 • {full} it."]
+}
+
+test "items, code, tables, labels and rules keep their own lines" {
+  line =
+    each("- a", "2) a", "    a()", "\ta()", "a   b", "Sent: today", "--", "-----Original", " > a")
+  expect outline("{full}\n{line}") == ["0 {full}", "0 {line}"]
+  expect outline("    {full}\nit") == ["0     {full}", "0 it"]
+}
+
+test "flowed text runs on where a line ends with a space" {
+  expect outline("> a \n> b\n> c \n-- \nAnn \n-- ", :flowed)
+    == ["1 a b", "1 c", "0 --", "0 Ann", "0 --"]
+  expect outline("un \nbroken  \nwords \n  too", :flowed_delsp) == ["0 unbroken words too"]
+}
+
+test "a flowed line that looks quoted stands alone" {
+  expect outline("> Bob: \n> > yes \n> no", :flowed) == ["1 Bob:", "1 > yes", "1 no"]
+}
+
+test "every kind of line ending is understood" {
+  end = each("\n", "\r\n", "\r")
+  expect outline("\u{feff}> a{end}b{end}") == ["1 a", "0 b"]
+}
+
+test "a character that some viewers break at can't move words out of their quotation" {
+  expect outline("> a{each("\u{b}", "\u{c}", "\u{85}", "\u{2028}", "\u{2029}", "\u{1b}")}b")
+    == ["1 a b"]
+}
