@@ -29,6 +29,17 @@ pub fn is_preformatted(text: Str) -> Bool {
     or (indent(text) >= 4 and not is_list_item(text))
 }
 
+// Returns 0, and the start of each later word that may begin a line. A word that starts with ">"
+// may not, since it would look like a quote mark, so it stays with the word before it.
+pub fn break_points(text: Str) -> List<Size> {
+  var points: List<Size> = [0]
+  for at in margin(text) + 1..text.size {
+    if text[at - 1] == ' ' and text[at] is not ' ' | '\t' | '>' { points.push(at) }
+  }
+
+  points
+}
+
 // A number has at most three digits, so that a year at the end of a sentence isn't one.
 fn is_bullet(word: Str) -> Bool {
   if word is "-" | "*" | "+" | "•" { return true }
