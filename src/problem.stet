@@ -7,6 +7,9 @@ pub type Problem =
   | would_reveal_self
   | invalid_address(Text)
   | invalid_message_id(Text)
+  | no_such_passages(Int, Int)
+  | phrase_not_found(Text)
+  | ambiguous_phrase(Text)
 
 Problem is Shown {
   fn text(self) -> Text {
@@ -17,6 +20,9 @@ Problem is Shown {
       :would_reveal_self => "this reply would show that you got a blind copy (see may_reveal_self)"
       :invalid_address(address) => "{address} isn't a mail address"
       :invalid_message_id(id) => "the message ID {id} can't be written in a header"
+      :no_such_passages(first, last) => "the message has no passages from {first} to {last}"
+      :phrase_not_found(phrase) => "the message doesn't say \"{phrase}\""
+      :ambiguous_phrase(phrase) => "the message says \"{phrase}\" more than once"
     }
   }
 }
