@@ -1,9 +1,105 @@
-// Builds a reply to a parsed mail message.
+// Builds a reply to a parsed mail message: its recipients, its threading headers, and a plain-text
+// body with answers between the quotations. Start with `build`.
 
 pub module
 
+import ./src/body
+import ./src/choices
+import ./src/mailbox
+import ./src/message
+import ./src/passages as reading
+import ./src/plain_text
 import ./src/problem
+import ./src/quote_marks
+import ./src/recipients
+import ./src/sender
+import ./src/subject
 import ./src/threading
+import ./src/wrapping
 
+pub type Mailbox = mailbox.Mailbox
+pub type Message = message.Message
+pub type Format = quote_marks.Format
+pub type Kind = recipients.Kind
+pub type Passage = reading.Passage
+pub type Choice = choices.Choice
+pub type Answer = body.Answer
 pub type Problem = problem.Problem
+pub type Width = wrapping.Width
 pub type MaxReferences = threading.MaxReferences
+
+// A mark that can't be seen wouldn't show that anything was left out.
+pub type OmissionMark = Text where not it.is_blank() and not it.has_controls()
+
+pub data Options {
+  opening: Text = "",  // Goes above the quotations: a greeting, or the whole of a top-posted reply.
+  closing: Text = "",  // Goes at the end. Begin a signature with the line "-- ".
+  attribution: Text? = none,  // Replaces "On …, Ann wrote:". An empty one leaves that line out.
+  omission_mark: OmissionMark = "[...]",
+  width: Width = 72,
+  max_references: MaxReferences = 20,
+  may_reveal_self: Bool = false,  // Allows a reply to all or to the list from a blind copy.
+}
+
+// The IDs have no angle brackets, and each of the body's lines ends with a line feed.
+pub data Reply {
+  from: Mailbox,
+  to: List<Mailbox>,
+  cc: List<Mailbox>,
+  bcc: List<Mailbox>,
+  subject: Text,
+  in_reply_to: Text?,
+  references: List<Text>,
+  body: Text,
+}
+
+// Returns the paragraphs, list items and single lines that an answer can choose by number.
+pub fn passages(original: Message) -> List<Passage> { reading.read(original.body, original.format) }
+
+// Builds a reply. `own` is all of the caller's addresses, with the usual one first. Only what the
+// answers choose is quoted, and they may come in any order.
+pub fn build(
+  original: Message,
+  own: [Mailbox],
+  kind: Kind,
+  answers: [Answer],
+  options: Options = Options {},
+) -> Reply fails Problem {
+  from = sender.select(original, own, kind, options.may_reveal_self)
+  readers = recipients.select(original, own, kind)
+  thread = threading.extend(
+    original.message_id, original.in_reply_to, original.references, options.max_references,
+  )
+
+  Reply {
+    from,
+    to: readers.to,
+    cc: readers.cc,
+    bcc: readers.bcc,
+    subject: subject.for_reply(original.subject),
+    in_reply_to: thread.in_reply_to,
+    references: thread.references,
+    body: write_body(original, answers, options),
+  }
+}
+
+fn write_body(original: Message, answers: [Answer], options: Options) -> Text {
+  attribution = options.attribution else usual_attribution(original)
+  frame = body.Frame {
+    opening: options.opening,
+    attribution,
+    omission_mark: options.omission_mark,
+    closing: options.closing,
+  }
+
+  wrapping.write(body.lay_out(passages(original), answers, frame), options.width)
+}
+
+// Names the author, who may not be the one that the reply goes to.
+fn usual_attribution(original: Message) -> Text {
+  names =
+    original.from.map(author => if author.name.is_blank() { author.address } else { author.name })
+  authors = if names.is_empty() { "Someone" } else { names.join(" and ") }
+  when = if original.date.is_blank() { "" } else { "On {original.date}, " }
+  plain_text.one_line("{when}{authors} wrote:")
+}

@@ -22,11 +22,11 @@ pub fn key(address: Str) -> Text {
 
 pub fn keys(mailboxes: [Mailbox]) -> Set<Text> { Set.of(mailboxes.map(each => key(each.address))) }
 
-pub fn Mailbox.is_among(self, others: Set<Text>) -> Bool { others.has(key(@address)) }
+internal fn Mailbox.is_among(self, others: Set<Text>) -> Bool { others.has(key(@address)) }
 
 // Returns the mailbox in a form that's safe to put in a header. An address isn't repaired, since a
 // guess could send the reply to a stranger.
-pub fn Mailbox.checked(self) -> Mailbox {
+internal fn Mailbox.checked(self) -> Mailbox {
   claim if succeeds { result.address == @address }
 
   if not is_address(@address) { fail Problem.invalid_address(@address) }
@@ -34,7 +34,7 @@ pub fn Mailbox.checked(self) -> Mailbox {
 }
 
 // Writes a checked mailbox as it appears in a header.
-pub fn Mailbox.header_text(self) -> Text {
+internal fn Mailbox.header_text(self) -> Text {
   if @name.is_empty() { return @address }
   if @name.chars.all(c => c == ' ' or is_atom_char(c)) { return "{@name} <{@address}>" }
   escaped = @name.replace(`\`, `\\`).replace(`"`, `\"`)

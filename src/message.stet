@@ -1,6 +1,7 @@
 // The message that's being answered.
 
 import ./mailbox { Mailbox }
+import ./quote_marks { Format }
 
 // Every text is already decoded. Leave out whatever the message doesn't have.
 pub data Message {
@@ -11,14 +12,21 @@ pub data Message {
   bcc: List<Mailbox> = [],
   followup_to: List<Mailbox> = [],  // The Mail-Followup-To header.
   list_post: Mailbox? = none,       // The address in the List-Post header, without its "mailto:".
+  subject: Text = "",
+  date: Text = "",        // As it should read in "On …, Ann wrote:".
+  message_id: Text = "",  // IDs may have their angle brackets or not.
+  in_reply_to: List<Text> = [],
+  references: List<Text> = [],
+  body: Text = "",
+  format: Format = :fixed,
 }
 
 // Returns everyone whom the message's readers can see in its headers.
-pub fn Message.visible(self) -> List<Mailbox> {
+internal fn Message.visible(self) -> List<Mailbox> {
   @from + @to + @cc + @reply_to + @followup_to + @mailing_list()
 }
 
 // Returns the list that the message came through, if there is one.
-pub fn Message.mailing_list(self) -> List<Mailbox> {
+internal fn Message.mailing_list(self) -> List<Mailbox> {
   if @list_post is some(list) { [list] } else { [] }
 }

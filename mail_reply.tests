@@ -1,0 +1,137 @@
+const me = Mailbox { name: "Help Desk", address: "help@shop.test" }
+const ann = Mailbox { name: "Lee, Ann", address: "ann@x.test" }
+const bob = Mailbox { address: "bob@x.test" }
+const auditor = Mailbox { address: "audit@shop.test" }
+
+const question = Message {
+  from: [ann],
+  to: [Mailbox { address: "HELP@shop.test" }],
+  cc: [bob],
+  bcc: [auditor],
+  subject: "RE: Re: Order 7",
+  date: "8 Jan 2027",
+  message_id: "<2@x.test>",
+  references: ["<1@shop.test>"],
+  body: "> It's packed.\r\n\r\nGood. When does \r\nit ship?\r\n\r\nAnn\r\n",
+  format: :flowed,
+}
+
+test "a reply has its headers and its body" {
+  answers = [Answer { quote: :passages(0, 1), text: "On Monday." }]
+  expect build(question, [me], :all, answers, Options { opening: "Hi," }) == Reply {
+    from: me,
+    to: [ann],
+    cc: [bob],
+    bcc: [],
+    subject: "Re: Order 7",
+    in_reply_to: "2@x.test",
+    references: ["1@shop.test", "2@x.test"],
+    body: """
+      Hi,
+
+      On 8 Jan 2027, Lee, Ann wrote:
+      >> It's packed.
+      >
+      > Good. When does it ship?
+
+      On Monday.
+
+      [...]
+
+      """,
+  }
+}
+
+expect passages(question).map(passage => passage.text)
+  == ["It's packed.", "Good. When does it ship?", "Ann"]
+
+test "the options change the wording, the width and the length of the chain" {
+  original = Message { ..question, references: ["a", "b"] }
+  options = Options { attribution: "", omission_mark: "[snip]", width: 12, max_references: 2 }
+  reply = build(original, [me], :author, [Answer { quote: :passage(1) }], options)
+  expect reply.body == "[snip]\n> Good. When\n> does it\n> ship?\n[snip]\n"
+  expect reply.references == ["a", "2@x.test"]
+}
+
+test "a hidden recipient has to agree before a reply to all reveals them" {
+  expect build(question, [auditor], :all, []) fails :would_reveal_self
+  expect build(question, [auditor], :all, [], Options { may_reveal_self: true }).from == auditor
+}
+
+test "an answer to something that wasn't said is refused" {
+  answers = [Answer { quote: :phrase("refund") }]
+  expect build(question, [me], :author, answers) fails :phrase_not_found("refund")
+}
+
+fn attribution_for(from: [Mailbox], date: Str = "") -> Text {
+  original = Message { from, reply_to: [bob], date, body: "a" }
+  build(original, [me], :author, [Answer { quote: :whole }]).body.trim_suffix("\n> a\n")
+}
+
+expect attribution_for([ann, bob]) == "Lee, Ann and bob@x.test wrote:"
+expect attribution_for([]) == "Someone wrote:"
+
+test "a name or a date can't add a quotation" {
+  expect attribution_for([Mailbox { ..ann, name: "> Ann\n> Yes" }]) == " > Ann > Yes wrote:"
+  expect attribution_for([bob], "1\n> Yes") == "On 1 > Yes, bob@x.test wrote:"
+}
+
+// Lists each word with its depth, as the most lenient mail client would read them.
+fn credited(text: Str) -> List<(Int, Text)> {
+  text.lines().flat_map(line => {
+    rest = line.trim_start_chars(ascii_set("> \t"))
+    depth = line.count(">") - rest.count(">")
+    rest.words().map(word => (depth, copy word))
+  })
+}
+
+const fragments: List<Text> = [
+  "\n",
+  "\n> ",
+  "\n>> ",
+  "\n > ",
+  " ",
+  "   ",
+  "\t",
+  ">",
+  " > ",
+  "- ",
+  "1. ",
+  "-- ",
+  "word",
+  "é日",
+  "a long stretch of text that soon fills up a line ",
+]
+
+test "quoting a whole message puts each word one level deeper" (picks: List<u8>, narrow: u8) {
+  text = "Start " + picks.map(pick => fragments[pick % fragments.size]).join("")
+  original = Message { from: [ann], body: text, format: each(:fixed, :flowed) }
+  options = Options { attribution: "", width: narrow % 80 + 1 }
+  reply = build(original, [me], :author, [Answer { quote: :whole }], options)
+  expect credited(reply.body) == credited(text).map(((depth, word)) => (depth + 1, word))
+}
+
+test "any body can be answered at any phrase in it" (
+  text: Text,
+  format: Format,
+  from: u8,
+  size: u8,
+) {
+  original = Message { from: [ann], body: text, format }
+  for number, passage in passages(original) {
+    phrase = passage.text.last_bytes(from).first_bytes(size)
+    answers = [Answer { quote: :phrase_in(number, phrase), text: "Yes" }]
+    reply = build(original, [me], :author, answers) catch e {
+      expect e
+        == if phrase.trim().is_empty() {
+          :phrase_not_found(phrase)
+        } else {
+          :ambiguous_phrase(phrase)
+        }
+
+      continue
+    }
+
+    expect reply.body.contains("\n\nYes\n")
+  }
+}
