@@ -41,17 +41,21 @@ pub data Options {
   may_reveal_self: Bool = false,  // Allows a reply to all or to the list from a blind copy.
 }
 
-// The IDs have no angle brackets, and each of the body's lines ends with a line feed.
-pub data Reply {
-  from: Mailbox,
-  to: List<Mailbox>,
-  cc: List<Mailbox>,
-  bcc: List<Mailbox>,
-  subject: Text,
-  in_reply_to: Text?,
-  references: List<Text>,
-  body: Text,
+// The IDs have no angle brackets, and each of the body's lines ends with a line feed. The fields
+// can't be changed, so `headers` only ever writes what `build` has checked.
+pub type Reply {
+  pub readonly from: Mailbox,
+  pub readonly to: List<Mailbox>,
+  pub readonly cc: List<Mailbox>,
+  pub readonly bcc: List<Mailbox>,
+  pub readonly subject: Text,
+  pub readonly in_reply_to: Text?,
+  pub readonly references: List<Text>,
+  pub readonly body: Text,
 }
+
+// The value is one line of UTF-8. Folding and encoding it are left to whatever sends the mail.
+pub data Header { name: Text, value: Text }
 
 // Returns the paragraphs, list items and single lines that an answer can choose by number.
 pub fn passages(original: Message) -> List<Passage> { reading.read(original.body, original.format) }
@@ -81,6 +85,23 @@ pub fn build(
     references: thread.references,
     body: write_body(original, answers, options),
   }
+}
+
+// Returns everyone to deliver the reply to, including those who get a blind copy.
+pub fn Reply.recipients(self) -> List<Mailbox> { @to + @cc + @bcc }
+
+// Returns the headers that every recipient sees, so Bcc isn't among them. Empty ones are left out.
+pub fn Reply.headers(self) -> List<Header> {
+  headers = [
+    Header { name: "From", value: mailbox.header_text(@from) },
+    Header { name: "To", value: @to.map(mailbox.header_text).join(", ") },
+    Header { name: "Cc", value: @cc.map(mailbox.header_text).join(", ") },
+    Header { name: "Subject", value: @subject },
+    Header { name: "In-Reply-To", value: @in_reply_to.map(id => "<{id}>") else "" },
+    Header { name: "References", value: @references.map(id => "<{id}>").join(" ") },
+  ]
+
+  headers.filter(header => not header.value.is_empty())
 }
 
 fn write_body(original: Message, answers: [Answer], options: Options) -> Text {

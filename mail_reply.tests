@@ -63,6 +63,48 @@ test "an answer to something that wasn't said is refused" {
   expect build(question, [me], :author, answers) fails :phrase_not_found("refund")
 }
 
+fn header_lines(reply: Reply) -> List<Text> {
+  reply.headers().map(header => "{header.name}: {header.value}")
+}
+
+test "the headers are written as a mail has them" {
+  original = Message { ..question, cc: [bob, Mailbox { name: "Zoë", address: "zoe@x.test" }] }
+  expect header_lines(build(original, [me], :all, [])) == [
+    "From: Help Desk <help@shop.test>",
+    `To: "Lee, Ann" <ann@x.test>`,
+    "Cc: bob@x.test, Zoë <zoe@x.test>",
+    "Subject: Re: Order 7",
+    "In-Reply-To: <2@x.test>",
+    "References: <1@shop.test> <2@x.test>",
+  ]
+}
+
+test "a blind copy is delivered, but isn't in the headers" {
+  reply = build(Message { from: [me], to: [bob], bcc: [auditor] }, [me], :all, [])
+  expect reply.recipients() == [bob, auditor]
+  expect header_lines(reply)
+    == ["From: Help Desk <help@shop.test>", "To: bob@x.test", "Subject: Re:"]
+}
+
+test "no text in the original can add a header" (before: Text, after: Text) {
+  hostile = before + each("", "\r\n", "\n", "\u{85}", "\u{2028}") + after
+  original = match each(0..5) {
+    0 => Message { ..question, subject: hostile }
+    1 => Message { ..question, cc: [Mailbox { ..bob, name: hostile }] }
+    2 => Message { ..question, cc: [Mailbox { address: "\"{hostile}\"@x.test" }] }
+    3 => Message { ..question, message_id: "a{hostile}" }
+    else => Message { ..question, references: [hostile] }
+  }
+
+  reply = build(original, [me], :all, []) catch e {
+    expect e is :invalid_address(_) | :invalid_message_id(_)
+    return
+  }
+
+  expect header_lines(reply).size == 6
+  expect header_lines(reply).all(line => not line.has_controls() and not line.contains("\u{2028}"))
+}
+
 fn attribution_for(from: [Mailbox], date: Str = "") -> Text {
   original = Message { from, reply_to: [bob], date, body: "a" }
   build(original, [me], :author, [Answer { quote: :whole }]).body.trim_suffix("\n> a\n")

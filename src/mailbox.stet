@@ -34,11 +34,12 @@ internal fn Mailbox.checked(self) -> Mailbox {
 }
 
 // Writes a checked mailbox as it appears in a header.
-internal fn Mailbox.header_text(self) -> Text {
-  if @name.is_empty() { return @address }
-  if @name.chars.all(c => c == ' ' or is_atom_char(c)) { return "{@name} <{@address}>" }
-  escaped = @name.replace(`\`, `\\`).replace(`"`, `\"`)
-  "\"{escaped}\" <{@address}>"
+pub fn header_text(mailbox: Mailbox) -> Text {
+  Mailbox { name, address } = mailbox
+  if name.is_empty() { return address }
+  if name.chars.all(c => c == ' ' or is_atom_char(c)) { return "{name} <{address}>" }
+  escaped = name.replace(`\`, `\\`).replace(`"`, `\"`)
+  "\"{escaped}\" <{address}>"
 }
 
 // Dots may stand anywhere in the local part, as they do in some real addresses.

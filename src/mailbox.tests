@@ -22,7 +22,7 @@ test "unusual addresses are accepted" {
     "ann@[192.0.2.1]",
   )
 
-  expect Mailbox { address }.checked().header_text() == address
+  expect header_text(Mailbox { address }.checked()) == address
 }
 
 test "an address that's incomplete, or could be read as more than one, is refused" {
@@ -45,7 +45,7 @@ test "an address that's incomplete, or could be read as more than one, is refuse
 }
 
 fn written(name: Str) -> Text {
-  Mailbox { name, address: "ann@x.test" }.checked().header_text()
+  header_text(Mailbox { name, address: "ann@x.test" }.checked())
 }
 
 expect written("Ann Lee") == "Ann Lee <ann@x.test>"
