@@ -177,3 +177,24 @@ test "any body can be answered at any phrase in it" (
     expect reply.body.contains("\n\nYes\n")
   }
 }
+
+// Each of these would take minutes if a step took quadratic time.
+test "large and hostile messages are answered in full" {
+  text = each(
+    "> > This line is so long that the next word would not have fitted onto\n".repeat(20_000),
+    ">".repeat(200_000) + " word".repeat(200_000),
+    " " + "\u{200b}".repeat(300_000) + "\n {"word".repeat(18)}".repeat(20_000),
+  )
+
+  reply = build(Message { from: [ann], body: text }, [me], :author, [Answer { quote: :whole }])
+  expect reply.body.count("word") == text.count("word")
+  expect reply.body.size < 3 * text.size
+}
+
+test "a large crowd and a long thread are handled in full" {
+  crowd = List.filled_by(50_000, number => Mailbox { address: "{number / 2}@x.test" })
+  original = Message { ..question, cc: crowd, references: crowd.map(each => each.address) }
+  reply = build(original, [me], :all, [])
+  expect reply.cc.size == 25_000
+  expect reply.references.size == 20 and reply.references[0] == "0@x.test"
+}

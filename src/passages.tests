@@ -29,6 +29,11 @@ test "a list item runs on under its text" {
   expect outline("10. {full}\n    it.\n• {full}\n  it.") == ["0 10. {full} it.", "0 • {full} it."]
 }
 
+test "a year at the end of a sentence isn't a list item's number" {
+  expect outline("{full}\n2027. So") == ["0 {full} 2027. So"]
+  expect outline("{full}\n202. So") == ["0 {full}", "0 202. So"]
+}
+
 test "items, code, tables, labels and rules keep their own lines" {
   line =
     each("- a", "2) a", "    a()", "\ta()", "a   b", "Sent: today", "--", "-----Original", " > a")

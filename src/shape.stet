@@ -1,16 +1,17 @@
 // Recognizes the lines whose layout means something: list items, code and tables.
 
+// In bytes, as in "100.". A year at the end of a sentence is too long to be taken for a bullet.
+const longest_bullet = 4
+
 pub fn indent(text: Str) -> Size { text.bytes.skip(0, " ") }
 
 // Returns how many bytes come before the first word, counting a list item's bullet or number.
 pub fn margin(text: Str) -> Size {
   start = indent(text)
-  (word, rest) = text[start..].cut(' ')
-  if rest is some(after) and is_bullet(word) {
-    start + word.size + 1 + indent(after)
-  } else {
-    start
-  }
+
+  // This is asked for each line that's added to a passage, so it mustn't scan a huge first word.
+  (word, rest) = text[start..].first_bytes(longest_bullet + 1).cut(' ')
+  if rest is not none and is_bullet(word) { text.bytes.skip(start + word.size, " ") } else { start }
 }
 
 pub fn margin_width(text: Str) -> Int { text[..margin(text)].char_count() }
@@ -40,9 +41,8 @@ pub fn break_points(text: Str) -> List<Size> {
   points
 }
 
-// A number has at most three digits, so that a year at the end of a sentence isn't one.
 fn is_bullet(word: Str) -> Bool {
   if word is "-" | "*" | "+" | "•" { return true }
   number = word.strip_suffix(".") else word.strip_suffix(")") else return false
-  1 <= number.size <= 3 and number.bytes.all(b => b.is_digit())
+  not number.is_empty() and number.bytes.all(b => b.is_digit())
 }
