@@ -69,6 +69,16 @@ pub fn build(
   answers: [Answer],
   options: Options = Options {},
 ) -> Reply fails Problem {
+  claim if succeeds { mailbox.has_no_repeats(result.to + result.cc + result.bcc) }
+  claim if succeeds {
+    every reader in result.to + result.cc { not message.is_hidden(original, reader.address) }
+  }
+
+  claim if succeeds and message.is_hidden(original, result.from.address) {
+    (kind == :author or options.may_reveal_self)
+      and every each in own { message.is_hidden(original, each.address) }
+  }
+
   from = sender.select(original, own, kind, options.may_reveal_self)
   readers = recipients.select(original, own, kind)
   thread = threading.extend(

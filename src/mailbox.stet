@@ -20,7 +20,11 @@ pub fn key(address: Str) -> Text {
   "{unquoted(local) else local}@{ascii_domain(domain.trim_suffix("."))}"
 }
 
-pub fn keys(mailboxes: [Mailbox]) -> Set<Text> { Set.of(mailboxes.map(each => key(each.address))) }
+pub fn keys(mailboxes: [Mailbox]) -> Set<Text> {
+  claim every wanted: Text { result.has(wanted) == has_key(mailboxes, wanted) }
+
+  Set.of(mailboxes.map(each => key(each.address)))
+}
 
 internal fn Mailbox.is_among(self, others: Set<Text>) -> Bool { others.has(key(@address)) }
 
@@ -84,4 +88,28 @@ fn ascii_domain(domain: Str) -> Text {
   if domain.is_ascii() { return domain }
   address = smtp.Address.parse_international("x@{domain}") else return domain
   address.with_ascii_domain().as_str().trim_prefix("x@")
+}
+
+// Whether one of the mailboxes has an address with this key.
+pub spec fn has_key(mailboxes: [Mailbox], wanted: Text) -> Bool {
+  any each in mailboxes { key(each.address) == wanted }
+}
+
+pub spec fn has_no_repeats(mailboxes: [Mailbox]) -> Bool {
+  opaque
+  every later in 0..mailboxes.size {
+    every earlier in 0..later {
+      key(mailboxes[earlier].address) != key(mailboxes[later].address)
+    }
+  }
+}
+
+pub proof fn no_repeats_when_joined(a: [Mailbox], b: [Mailbox]) {
+  require has_no_repeats(a), has_no_repeats(b)
+  require every each in b { not has_key(a, key(each.address)) }
+
+  claim has_no_repeats(a + b)
+  claim every wanted: Text {
+    has_key(a + b, wanted) == (has_key(a, wanted) or has_key(b, wanted))
+  }
 }

@@ -1,6 +1,6 @@
 // The message that's being answered.
 
-import ./mailbox { Mailbox }
+import ./mailbox { Mailbox, has_key, key }
 import ./quote_marks { Format }
 
 // Every text is already decoded. Leave out whatever the message doesn't have.
@@ -23,10 +23,28 @@ pub data Message {
 
 // Returns everyone whom the message's readers can see in its headers.
 internal fn Message.visible(self) -> List<Mailbox> {
+  claim every wanted: Text { has_key(result, wanted) == shows(self, wanted) }
+
   @from + @to + @cc + @reply_to + @followup_to + @mailing_list()
 }
 
 // Returns the list that the message came through, if there is one.
 internal fn Message.mailing_list(self) -> List<Mailbox> {
   if @list_post is some(list) { [list] } else { [] }
+}
+
+// Whether Bcc has this address and no other header does, however they spell it.
+pub spec fn is_hidden(original: Message, address: Text) -> Bool {
+  has_key(original.bcc, key(address)) and not shows(original, key(address))
+}
+
+// Whether a header other than Bcc has an address with this key.
+pub spec fn shows(original: Message, wanted: Text) -> Bool {
+  opaque
+  has_key(original.from, wanted)
+    or has_key(original.to, wanted)
+    or has_key(original.cc, wanted)
+    or has_key(original.reply_to, wanted)
+    or has_key(original.followup_to, wanted)
+    or (original.list_post is some(list) and key(list.address) == wanted)
 }

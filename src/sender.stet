@@ -1,20 +1,22 @@
 // Works out which of the caller's addresses a reply comes from.
 
-import ./mailbox { Mailbox, key, keys }
-import ./message { Message }
+import ./mailbox { Mailbox, has_key, key, keys }
+import ./message { Message, is_hidden, shows }
 import ./problem { Problem }
 import ./recipients { Kind }
 
 // Prefers the address that the other side already knows. The name is always the caller's own.
 pub fn select(original: Message, own: [Mailbox], kind: Kind, may_reveal_self: Bool) -> Mailbox {
-  usual = own.first() else fail Problem.no_own_address
-  own_keys = keys(own)
-  if original.visible().first_where(each => each.is_among(own_keys)) is some(known) {
-    known_key = key(known.address)
-    for candidate in own {
-      if key(candidate.address) == known_key { return candidate.checked() }
-    }
+  claim if succeeds {
+    any each in own { each.address == result.address }
   }
+
+  claim if succeeds and is_hidden(original, result.address) {
+    (kind == :author or may_reveal_self) and every each in own { is_hidden(original, each.address) }
+  }
+
+  usual = own.first() else fail Problem.no_own_address
+  if first_shown(original, own) is some(known) { return known.checked() }
 
   // The author knows about a blind copy, but anyone else would learn of it from our reply.
   blind_keys = keys(original.bcc)
@@ -22,4 +24,24 @@ pub fn select(original: Message, own: [Mailbox], kind: Kind, may_reveal_self: Bo
   if is_blind_copy and kind != :author and not may_reveal_self { fail Problem.would_reveal_self }
 
   (own.first_where(each => not each.is_among(blind_keys)) else usual).checked()
+}
+
+// Returns our own mailbox for the first of our addresses that a visible header has.
+fn first_shown(original: Message, own: [Mailbox]) -> Mailbox? {
+  claim if result is some(known) { own.has(known) and shows(original, key(known.address)) }
+  claim if result is none {
+    every each in own { not shows(original, key(each.address)) }
+  }
+
+  own_keys = keys(own)
+  visible = original.visible()
+  prove every each in own { own_keys.has(key(each.address)) }
+  prove every each in own {
+    shows(original, key(each.address)) == has_key(visible, key(each.address))
+  }
+
+  shown = try visible.first_where(each => each.is_among(own_keys))
+  shown_key = key(shown.address)
+  prove has_key(visible, shown_key) and has_key(own, shown_key)
+  own.first_where(each => key(each.address) == shown_key)
 }

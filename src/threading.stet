@@ -15,6 +15,13 @@ pub fn extend(
   references: [Text],
   limit: MaxReferences,
 ) -> Thread {
+  claim if succeeds { result.references.size <= limit }
+  claim if succeeds and result.in_reply_to is some(id) { result.references.last() == id }
+  claim if succeeds { result.in_reply_to == read_id(message_id) }
+  claim if succeeds and read_ids(references).first() is some(root) and root != result.in_reply_to {
+    result.references.first() == root
+  }
+
   parent = read_id(message_id)
   var ancestors = read_ids(references)
   if ancestors.is_empty() {
