@@ -1,5 +1,7 @@
 // Reads and writes the ">" marks that say how deeply a line is quoted.
 
+import ./credits
+
 // How a body's lines were wrapped. The last two are format=flowed (RFC 3676), without and with
 // delsp=yes.
 pub type Format = fixed | flowed | flowed_delsp
@@ -8,8 +10,15 @@ pub data Line { depth: Size, text: Str }
 
 // Splits a line into its marks and its text. One space after the marks isn't part of the text.
 pub fn read(line: Str, format: Format) -> Line {
+  claim credits.of_text(result.depth, result.text) == credits.of_line(line, format == :fixed, 0)
+  claim if not line.has('\n') { not result.text.has('\n') }
+
   var depth: Size = 0, rest = line
   while rest.starts_with(">") {
+    invariant credits.of_line(rest, format == :fixed, depth)
+      == credits.of_line(line, format == :fixed, 0)
+    invariant if not line.has('\n') { not rest.has('\n') }
+
     depth += 1
     rest = rest[1..]
 
@@ -18,15 +27,29 @@ pub fn read(line: Str, format: Format) -> Line {
   }
 
   has_padding = rest.starts_with(" ") and (depth > 0 or format != :fixed)
+  prove if has_padding {
+    credits.of_text(depth, rest[1..]) == credits.of_text(depth, rest)
+  } by {
+    credits.joined(depth, rest.bytes[..1], rest.bytes[1..])
+    credits.no_ink(depth, rest.bytes[..1])
+  }
+
   Line { depth, text: if has_padding { rest[1..] } else { rest } }
 }
 
 // Returns a line that has this depth, whichever format its reader takes it to be in.
 pub fn write(depth: Size, text: Str) -> Text {
-  var line = ">".repeat(depth)
-  if depth > 0 and not text.is_empty() { line.push(' ') }
+  claim credits.of_line(result, true, 0) == credits.of_text(depth, text)
+  claim if not text.has('\n') { not result.has('\n') }
+
+  marks = ">".repeat(depth)
+  var padding = if depth > 0 and not text.is_empty() { " " } else { "" }
 
   // Without another space, this would be read as one more mark.
-  if text.starts_with(">") { line.push(' ') }
-  line + text
+  if text.starts_with(">") { padding.push(' ') }
+  prove marks.size == depth and every b in marks.bytes { b == '>' }
+  proof credits.marked(marks, padding + text, 0)
+  proof credits.joined(depth, padding, text)
+  proof credits.no_ink(depth, padding)
+  marks + padding + text
 }

@@ -1,6 +1,7 @@
 // Writes paragraphs as lines, each with its paragraph's quote marks.
 
 import unicode
+import ./credits
 import ./quote_marks
 import ./shape
 
@@ -13,19 +14,47 @@ pub data Block { depth: Size, text: Text = "", is_preformatted: Bool = false }
 
 // Returns the blocks as lines that each end with a line feed.
 pub fn write(blocks: [Block], width: Width) -> Text {
+  claim credits.of_body(result)
+    == blocks.flat_map(block => credits.of_text(block.depth, block.text))
+
   var body = ""
-  for block in blocks {
-    for row in rows(block, width) {
-      body.add(quote_marks.write(block.depth, row))
-      body.push('\n')
-    }
+  for at, block in blocks {
+    invariant body.size == 0 or body[body.size - 1] == '\n'
+    invariant credits.of_body(body)
+      == blocks[..at].flat_map(done => credits.of_text(done.depth, done.text))
+
+    add_rows(edit body, block.depth, rows(block, width))
   }
 
   body
 }
 
+fn add_rows(edit body: Text, depth: Size, rows: [Text]) {
+  proved require body.size == 0 or body[body.size - 1] == '\n'
+  proved require every row in rows { not row.has('\n') }
+
+  claim body.size == 0 or body[body.size - 1] == '\n'
+  claim credits.of_body(body)
+    == credits.of_body(old body) + rows.flat_map(row => credits.of_text(depth, row))
+
+  for at, row in rows {
+    invariant body.size == 0 or body[body.size - 1] == '\n'
+    invariant credits.of_body(body)
+      == credits.of_body(old body) + rows[..at].flat_map(done => credits.of_text(depth, done))
+
+    line = quote_marks.write(depth, row)
+    proof credits.line_added(body, line)
+    body.add(line)
+    body.push('\n')
+  }
+}
+
 // Cuts a block's text into rows. The later ones are indented to line up with the first word.
 fn rows(block: Block, width: Width) -> List<Text> {
+  claim every row in result { not row.has('\n') }
+  claim result.flat_map(row => credits.of_text(block.depth, row))
+    == credits.of_text(block.depth, block.text)
+
   text = block.text[..]
   if block.is_preformatted { return [text] }
 
@@ -36,15 +65,41 @@ fn rows(block: Block, width: Width) -> List<Text> {
   // a line of marks for every word, and a small message could make a huge reply.
   room = max(width - marks, marks + 2 * hang)
 
-  var rows = List<Text>(), start: Size = 0, padding = ""
+  var rows = List<Text>(), start: Size = 0
   for end in row_starts(text, room, hang) {
-    rows.push(padding + text[start..end].trim_end())
+    invariant start <= text.size and every row in rows { not row.has('\n') }
+    invariant rows.flat_map(row => credits.of_text(block.depth, row))
+      == credits.of_text(block.depth, text.bytes[..start])
+
+    rows.push(indented(text[start..end], if start == 0 { 0 } else { hang }))
+    proof credits.joined(block.depth, text.bytes[..start], text.bytes[start..end])
+    prove text.bytes[..end] == text.bytes[..start] + text.bytes[start..end]
     start = end
-    padding = " ".repeat(hang)
   }
 
-  rows.push(padding + text[start..].trim_end())
+  rows.push(indented(text[start..], if start == 0 { 0 } else { hang }))
+  proof credits.joined(block.depth, text.bytes[..start], text.bytes[start..])
   rows
+}
+
+fn indented(text: Str, columns: Int) -> Text {
+  claim every depth: Size {
+    credits.of_text(depth, result) == credits.of_text(depth, text)
+  }
+
+  claim if not text.has('\n') { not result.has('\n') }
+
+  padding = " ".repeat(columns)
+  prove every b in padding.bytes { b == ' ' }
+  prove every depth: Size {
+    credits.of_text(depth, padding + text.trim_end()) == credits.of_text(depth, text)
+  } by {
+    credits.joined(depth, padding, text.trim_end())
+    credits.no_ink(depth, padding)
+    credits.trimmed(depth, text)
+  }
+
+  padding + text.trim_end()
 }
 
 // Fills each row in turn, and returns where the ones after the first begin. A word that's too long
