@@ -16,6 +16,10 @@ pub data Frame { opening: Str, attribution: Str, omission_mark: Str, closing: St
 data Excerpt { start: Spot, end: Spot, answer: Text }
 
 pub fn lay_out(original: [Passage], answers: [Answer], frame: Frame) -> List<Block> {
+  claim if succeeds {
+    every block in result { is_faithful(block, original) }
+  }
+
   var blocks = List<Block>(), reached = Spot { passage: 0 }
   add_section(edit blocks, frame.opening)
 
@@ -24,6 +28,8 @@ pub fn lay_out(original: [Passage], answers: [Answer], frame: Frame) -> List<Blo
 
   // The mark is our own remark, so it's never put behind the author's quote marks.
   for excerpt in excerpts(original, answers) {
+    invariant every block in blocks { is_faithful(block, original) }
+
     if excerpt.start > reached { blocks += own_words(frame.omission_mark) }
     add_quotation(edit blocks, original, excerpt.start, excerpt.end)
     add_section(edit blocks, excerpt.answer)
@@ -58,8 +64,14 @@ fn excerpts(original: [Passage], answers: [Answer]) -> List<Excerpt> {
 }
 
 fn add_quotation(edit blocks: List<Block>, original: [Passage], start: Spot, end: Spot) {
+  proved require every block in blocks { is_faithful(block, original) }
+
+  claim every block in blocks { is_faithful(block, original) }
+
   var at = start
   while at < end {
+    invariant every block in blocks { is_faithful(block, original) }
+
     passage = original[at.passage]
     stop = if at.passage == end.passage { end.offset } else { passage.text.size }
     depth = passage.depth + 1
@@ -71,6 +83,8 @@ fn add_quotation(edit blocks: List<Block>, original: [Passage], start: Spot, end
     }
 
     text = passage.text[at.offset..stop]
+    prove appears_at(passage.text, text, at.offset)
+    prove passage.text.contains(text)
     blocks.push(Block { depth, text, is_preformatted: passage.is_preformatted })
     at = Spot { passage: at.passage + 1 }
   }
@@ -78,6 +92,8 @@ fn add_quotation(edit blocks: List<Block>, original: [Passage], start: Spot, end
 
 // Adds new text with a blank line on each side.
 fn add_section(edit blocks: List<Block>, text: Str) {
+  claim every block in blocks { block.depth == 0 or (old blocks).has(block) }
+
   section = own_words(text)
   if section.is_empty() { return }
   if blocks.last() is some(above) and not above.text.is_empty() { blocks.push(Block { depth: 0 }) }
@@ -87,6 +103,8 @@ fn add_section(edit blocks: List<Block>, text: Str) {
 
 // Returns a block for each of the caller's lines, apart from blank ones at either end.
 fn own_words(text: Str) -> List<Block> {
+  claim every block in result { block.depth == 0 }
+
   lines = plain_text.lines(text)
   first = lines.find_where(line => not line.trim().is_empty()) else return []
   last = lines.find_last_where(line => not line.trim().is_empty()) else return []
@@ -98,4 +116,11 @@ fn own_line(line: Str) -> Block {
   if line == "-- " { return Block { depth: 0, text: line, is_preformatted: true } }
   text = line.trim_end()
   Block { depth: 0, text, is_preformatted: shape.is_preformatted(text) }
+}
+
+// Whatever stands behind quote marks is taken from a passage that's one level less deep.
+spec fn is_faithful(block: Block, original: [Passage]) -> Bool {
+  block.depth == 0 or block.text.size == 0 or any passage in original {
+    passage.depth + 1 == block.depth and passage.text.contains(block.text)
+  }
 }

@@ -1,6 +1,7 @@
 // Splits a body into passages, undoing the sender's wrapping.
 
 import unicode
+import ./credits
 import ./plain_text
 import ./quote_marks { Format, Line }
 import ./shape
@@ -19,10 +20,19 @@ const narrowest_wrap = 65
 const widest_wrap = 80
 
 pub fn read(body: Str, format: Format) -> List<Passage> {
+  claim credited(result)
+    == plain_text.lines(body).flat_map(line => credits.of_line(line, format == :fixed, 0))
+
   lines = plain_text.lines(body)
   var passages = List<Passage>(), previous: Str? = none
-  for written in lines {
+  for at, written in lines {
+    invariant credited(passages)
+      == lines[..at].flat_map(line => credits.of_line(line, format == :fixed, 0))
+
     line = quote_marks.read(written, format)
+    proof credits.trimmed(line.depth, line.text)
+    proof credits.no_ink(line.depth, [])
+    spec earlier = passages
     if line.text.trim().is_empty() {
       previous = none
       continue
@@ -31,6 +41,7 @@ pub fn read(body: Str, format: Format) -> List<Passage> {
     if previous is some(before)
         and edit passages.last() is some(open)
         and continuation(open, before, line, format) is some(more) {
+      proof credits.joined(open.depth, open.text, more)
       open.text.add(more)
       open.is_preformatted = false  // Its sender wrapped it, so we may too.
     } else {
@@ -42,6 +53,7 @@ pub fn read(body: Str, format: Format) -> List<Passage> {
       })
     }
 
+    prove credited(passages) == credited(earlier) + credits.of_text(line.depth, line.text)
     previous = written
   }
 
@@ -51,6 +63,15 @@ pub fn read(body: Str, format: Format) -> List<Passage> {
 // Returns what a line adds to the open passage, or none if it begins another. `before` is the line
 // above it, as it was written.
 fn continuation(open: Passage, before: Str, line: Line, format: Format) -> Text? {
+  claim if result is some(more) {
+    line.depth == open.depth
+      and credits.of_text(line.depth, more) == credits.of_text(line.depth, line.text)
+  }
+
+  proof credits.trimmed(line.depth, line.text)
+  proof credits.no_ink(line.depth, " ")
+  proof credits.joined(line.depth, " ", line.text.trim())
+  proof credits.joined(line.depth, " ", line.text.trim_end())
   if line.depth != open.depth { return none }
   above = quote_marks.read(before, format).text
   if shape.may_be_quotation(above) or shape.may_be_quotation(line.text) { return none }
@@ -84,3 +105,7 @@ fn may_continue(open: Passage, text: Str) -> Bool {
 }
 
 fn first_word(text: Str) -> Str { text.trim_start().cut(' ').0 }
+
+spec fn credited(passages: [Passage]) -> [credits.Credit] {
+  passages.flat_map(passage => credits.of_text(passage.depth, passage.text))
+}
