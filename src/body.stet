@@ -28,8 +28,6 @@ pub fn lay_out(original: [Passage], answers: [Answer], frame: Frame) -> List<Blo
 
   // The mark is our own remark, so it's never put behind the author's quote marks.
   for excerpt in excerpts(original, answers) {
-    invariant every block in blocks { is_faithful(block, original) }
-
     if excerpt.start > reached { blocks += own_words(frame.omission_mark) }
     add_quotation(edit blocks, original, excerpt.start, excerpt.end)
     add_section(edit blocks, excerpt.answer)
@@ -70,8 +68,6 @@ fn add_quotation(edit blocks: List<Block>, original: [Passage], start: Spot, end
 
   var at = start
   while at < end {
-    invariant every block in blocks { is_faithful(block, original) }
-
     passage = original[at.passage]
     stop = if at.passage == end.passage { end.offset } else { passage.text.size }
     depth = passage.depth + 1
@@ -84,7 +80,6 @@ fn add_quotation(edit blocks: List<Block>, original: [Passage], start: Spot, end
 
     text = passage.text[at.offset..stop]
     prove appears_at(passage.text, text, at.offset)
-    prove passage.text.contains(text)
     blocks.push(Block { depth, text, is_preformatted: passage.is_preformatted })
     at = Spot { passage: at.passage + 1 }
   }

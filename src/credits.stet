@@ -30,12 +30,6 @@ pub proof fn joined(depth: Int, a: [u8], b: [u8]) {
   claim of_text(depth, a + b) == of_text(depth, a) + of_text(depth, b)
 }
 
-pub proof fn same_ink(depth: Int, a: [u8], b: [u8]) {
-  require ink(a) == ink(b)
-
-  claim of_text(depth, a) == of_text(depth, b)
-}
-
 pub proof fn no_ink(depth: Int, text: [u8]) {
   require every b in text { b is ' ' | '\t' | '\n' | '\r' | 0x0c }
 
@@ -56,10 +50,7 @@ pub proof fn marked(marks: [u8], rest: [u8], depth: Int) {
 
   claim of_line(marks + rest, true, depth) == of_text(depth + marks.size, rest)
 
-  if marks.size > 0 {
-    marked(marks[1..], rest, depth + 1)
-    prove (marks + rest)[1..] == marks[1..] + rest
-  }
+  if marks.size > 0 { marked(marks[1..], rest, depth + 1) }
 }
 
 pub proof fn line_added(body: [u8], line: [u8]) {

@@ -69,9 +69,6 @@ fn continuation(open: Passage, before: Str, line: Line, format: Format) -> Text?
   }
 
   proof credits.trimmed(line.depth, line.text)
-  proof credits.no_ink(line.depth, " ")
-  proof credits.joined(line.depth, " ", line.text.trim())
-  proof credits.joined(line.depth, " ", line.text.trim_end())
   if line.depth != open.depth { return none }
   above = quote_marks.read(before, format).text
   if shape.may_be_quotation(above) or shape.may_be_quotation(line.text) { return none }

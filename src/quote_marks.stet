@@ -17,7 +17,6 @@ pub fn read(line: Str, format: Format) -> Line {
   while rest.starts_with(">") {
     invariant credits.of_line(rest, format == :fixed, depth)
       == credits.of_line(line, format == :fixed, 0)
-    invariant if not line.has('\n') { not rest.has('\n') }
 
     depth += 1
     rest = rest[1..]
@@ -29,9 +28,6 @@ pub fn read(line: Str, format: Format) -> Line {
   has_padding = rest.starts_with(" ") and (depth > 0 or format != :fixed)
   prove if has_padding {
     credits.of_text(depth, rest[1..]) == credits.of_text(depth, rest)
-  } by {
-    credits.joined(depth, rest.bytes[..1], rest.bytes[1..])
-    credits.no_ink(depth, rest.bytes[..1])
   }
 
   Line { depth, text: if has_padding { rest[1..] } else { rest } }
@@ -47,9 +43,6 @@ pub fn write(depth: Size, text: Str) -> Text {
 
   // Without another space, this would be read as one more mark.
   if text.starts_with(">") { padding.push(' ') }
-  prove marks.size == depth and every b in marks.bytes { b == '>' }
   proof credits.marked(marks, padding + text, 0)
-  proof credits.joined(depth, padding, text)
-  proof credits.no_ink(depth, padding)
   marks + padding + text
 }

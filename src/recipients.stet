@@ -39,10 +39,6 @@ pub fn select(original: Message, own: [Mailbox], kind: Kind) -> Recipients {
   bcc = unseen(wanted.bcc, edit seen)
   proof mailbox.no_repeats_when_joined(to, cc)
   proof mailbox.no_repeats_when_joined(to + cc, bcc)
-  prove every reader in wanted.to { shows(original, key(reader.address)) }
-  prove every reader in wanted.cc { shows(original, key(reader.address)) }
-  prove every reader in to { shows(original, key(reader.address)) }
-  prove every reader in cc { shows(original, key(reader.address)) }
 
   if not to.is_empty() { return Recipients { to, cc, bcc } }
   if not cc.is_empty() or not bcc.is_empty() { return Recipients { to: cc, bcc } }
@@ -131,14 +127,8 @@ fn unseen(mailboxes: [Mailbox], edit seen: Set<Text>) -> List<Mailbox> {
   }
 
   var kept = List<Mailbox>()
-  for at, candidate in mailboxes {
-    invariant has_no_repeats(kept)
-    invariant every each in kept {
-      has_key(mailboxes, key(each.address)) and not (old seen).has(key(each.address))
-    }
-
+  for candidate in mailboxes {
     invariant every k: Text { seen.has(k) == ((old seen).has(k) or has_key(kept, k)) }
-    invariant every each in mailboxes[..at] { seen.has(key(each.address)) }
 
     if seen.add(key(candidate.address)) { kept.push(candidate.checked()) }
   }

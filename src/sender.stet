@@ -35,10 +35,6 @@ fn first_shown(original: Message, own: [Mailbox]) -> Mailbox? {
 
   own_keys = keys(own)
   visible = original.visible()
-  prove every each in own { own_keys.has(key(each.address)) }
-  prove every each in own {
-    shows(original, key(each.address)) == has_key(visible, key(each.address))
-  }
 
   shown = try visible.first_where(each => each.is_among(own_keys))
   shown_key = key(shown.address)

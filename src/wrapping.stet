@@ -18,13 +18,7 @@ pub fn write(blocks: [Block], width: Width) -> Text {
     == blocks.flat_map(block => credits.of_text(block.depth, block.text))
 
   var body = ""
-  for at, block in blocks {
-    invariant body.size == 0 or body[body.size - 1] == '\n'
-    invariant credits.of_body(body)
-      == blocks[..at].flat_map(done => credits.of_text(done.depth, done.text))
-
-    add_rows(edit body, block.depth, rows(block, width))
-  }
+  for block in blocks { add_rows(edit body, block.depth, rows(block, width)) }
 
   body
 }
@@ -38,7 +32,6 @@ fn add_rows(edit body: Text, depth: Size, rows: [Text]) {
     == credits.of_body(old body) + rows.flat_map(row => credits.of_text(depth, row))
 
   for at, row in rows {
-    invariant body.size == 0 or body[body.size - 1] == '\n'
     invariant credits.of_body(body)
       == credits.of_body(old body) + rows[..at].flat_map(done => credits.of_text(depth, done))
 
@@ -67,13 +60,11 @@ fn rows(block: Block, width: Width) -> List<Text> {
 
   var rows = List<Text>(), start: Size = 0
   for end in row_starts(text, room, hang) {
-    invariant start <= text.size and every row in rows { not row.has('\n') }
     invariant rows.flat_map(row => credits.of_text(block.depth, row))
       == credits.of_text(block.depth, text.bytes[..start])
 
     rows.push(indented(text[start..end], if start == 0 { 0 } else { hang }))
     proof credits.joined(block.depth, text.bytes[..start], text.bytes[start..end])
-    prove text.bytes[..end] == text.bytes[..start] + text.bytes[start..end]
     start = end
   }
 
@@ -90,11 +81,9 @@ fn indented(text: Str, columns: Int) -> Text {
   claim if not text.has('\n') { not result.has('\n') }
 
   padding = " ".repeat(columns)
-  prove every b in padding.bytes { b == ' ' }
   prove every depth: Size {
     credits.of_text(depth, padding + text.trim_end()) == credits.of_text(depth, text)
   } by {
-    credits.joined(depth, padding, text.trim_end())
     credits.no_ink(depth, padding)
     credits.trimmed(depth, text)
   }
