@@ -68,6 +68,8 @@ fn add_quotation(edit blocks: List<Block>, original: [Passage], start: Spot, end
 
   var at = start
   while at < end {
+    decreases end.passage + 1 - at.passage
+
     passage = original[at.passage]
     stop = if at.passage == end.passage { end.offset } else { passage.text.size }
     depth = passage.depth + 1

@@ -43,7 +43,7 @@ pub fn select(original: Message, own: [Mailbox], kind: Kind) -> Recipients {
   if not to.is_empty() { return Recipients { to, cc, bcc } }
   if not cc.is_empty() or not bcc.is_empty() { return Recipients { to: cc, bcc } }
 
-  // A note to oneself is the one case in which we're a recipient.
+  // With nobody else to write to, a note to oneself is answered to oneself.
   own_author = original.from.first_where(author => author.is_among(own_keys))
   if own_author is some(author) and original.to.any(reader => reader.is_among(own_keys)) {
     return Recipients { to: [author.checked()] }
