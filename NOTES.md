@@ -18,3 +18,39 @@
    marked.
 5. My reply stays in its thread: a shortened chain of references keeps its first and latest messages.
 6. Nothing in the message that I answer can add a header to my reply.
+
+## Other rules
+Recipients
+- Addresses are the same if they differ only in case, Unicode normal form, quoting of the local part,
+  a final dot, or the punycode form of the domain. `ann+shop@` and `ann@` are different.
+- A repeated address keeps its first spelling and name, and its first place in the order To, Cc, Bcc.
+- Reply-To takes the author's place even in a reply to all. It's ignored if it only names the caller.
+- The caller's own message with nobody else in To is answered to its Reply-To, as a web form needs.
+- If nobody is left for To, Cc moves up. Bcc never does.
+- The caller is a recipient only of a reply to a note to themselves, or if they are the list.
+
+Threading and subjects
+- If there are no References, a single In-Reply-To stands in for them. Each ID is listed once, and a
+  message that refers to itself is listed last.
+- The reply prefixes of other languages are tidied too. A leading `[tag]` is kept once, after `Re:`.
+  `Fwd:` and all that follows it are kept.
+
+Bodies
+- Only `>` at the start of a line is a quote mark. Text below "Original Message", and a signature,
+  count as the author's own words.
+- LF, CR LF and CR end a line. Other control characters apart from tab, and Unicode's line and
+  paragraph separators, become spaces. A run of blank lines in a quotation becomes one.
+- In fixed text, a line runs on if the next word would have taken it past 65 columns and its text is
+  at most 80 wide, unless the next line is a list item, a label such as "Sent:", a rule, or indented
+  differently.
+- A line that has a tab or three spaces between words, or is indented by four and isn't a list item,
+  is taken for code or a table. It's quoted whole and isn't wrapped. Nor is text that begins with `>`.
+- Wrapping never moves a `>` to the start of a line. Text that already begins with one, such as a
+  line of an answer, gets a space before it, as in RFC 3676. A client that takes an indented `>` for a
+  quote mark will still show that line as quoted.
+- Lines only break at spaces, so a link, or text in a script without spaces, may pass the width. So
+  may a line whose marks and indent take up over half of it.
+- A phrase is widened to whole words. It's matched with its case, and without quote marks.
+- Omission marks are unquoted, and also mark what's left out at the start and the end. With no
+  answers, nothing is quoted or marked. Answers that end at the same place keep the caller's order.
+- The caller's own lines are wrapped but never joined.
