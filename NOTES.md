@@ -35,6 +35,11 @@ Threading and subjects
 - The reply prefixes of other languages are tidied too. A leading `[tag]` is kept once, after `Re:`.
   `Fwd:` and all that follows it are kept.
 
+Headers
+- No header holds `=?`, since a mail library may take it for the start of an encoded word, and decode
+  that to a line break or another address. In a subject or a name it becomes `= ?`. An address or an
+  ID that has it is refused.
+
 Bodies
 - Only `>` at the start of a line is a quote mark. Text below "Original Message", and a signature,
   count as the author's own words.

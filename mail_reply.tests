@@ -1,3 +1,5 @@
+import extra/mime
+
 const me = Mailbox { name: "Help Desk", address: "help@shop.test" }
 const ann = Mailbox { name: "Lee, Ann", address: "ann@x.test" }
 const bob = Mailbox { address: "bob@x.test" }
@@ -87,12 +89,15 @@ test "a blind copy is delivered, but isn't in the headers" {
 }
 
 test "no text in the original can add a header" (before: Text, after: Text) {
-  hostile = before + each("", "\r\n", "\n", "\u{85}", "\u{2028}") + after
-  original = match each(0..5) {
+  line_break = each("", "\r\n", "\n", "\u{85}", "\u{2028}", "=?utf-8?q?=0D=0A?=")
+  hostile = before + line_break + after
+  original = match each(0..7) {
     0 => Message { ..question, subject: hostile }
     1 => Message { ..question, cc: [Mailbox { ..bob, name: hostile }] }
     2 => Message { ..question, cc: [Mailbox { address: "\"{hostile}\"@x.test" }] }
-    3 => Message { ..question, message_id: "a{hostile}" }
+    3 => Message { ..question, cc: [Mailbox { address: "bob@{hostile}" }] }
+    4 => Message { ..question, message_id: "a{hostile}" }
+    5 => Message { ..question, references: [], in_reply_to: [hostile] }
     else => Message { ..question, references: [hostile] }
   }
 
@@ -103,6 +108,7 @@ test "no text in the original can add a header" (before: Text, after: Text) {
 
   expect header_lines(reply).size == 6
   expect header_lines(reply).all(line => not line.has_controls() and not line.contains("\u{2028}"))
+  expect header_lines(reply).all(line => mime.decode_header_text(line) == line)
 }
 
 fn attribution_for(from: [Mailbox], date: Str = "") -> Text {

@@ -34,7 +34,7 @@ internal fn Mailbox.checked(self) -> Mailbox {
   claim if succeeds { result.address == @address }
 
   if not is_address(@address) { fail Problem.invalid_address(@address) }
-  Mailbox { name: plain_text.one_line(@name), address: @address }
+  Mailbox { name: plain_text.for_header(@name), address: @address }
 }
 
 // Writes a checked mailbox as it appears in a header.
@@ -51,6 +51,8 @@ fn is_address(address: Str) -> Bool {
   (local, after_at) = address.cut_last('@')
   domain = after_at else return false
   not address.has_controls()
+    and not plain_text.may_be_encoded(address)
+    and not plain_text.may_be_encoded(unquoted(local) else "")
     and address.chars.all(c => c == ' ' or not c.is_space())
     and (is_dotted_atoms(local) or unquoted(local) is not none)
     and (is_dotted_atoms(domain) or is_address_literal(domain))

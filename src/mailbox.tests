@@ -44,6 +44,17 @@ test "an address that's incomplete, or could be read as more than one, is refuse
   expect Mailbox { address }.checked() fails Problem.invalid_address(address)
 }
 
+test "an address that a mail library would decode into another is refused" {
+  address = each(
+    "ann@=?utf-8?q?x=0D=0ABcc=3A_spy=40y.test?=",
+    "=?utf-8?q?hidden?=@x.test",
+    `"=?utf-8?q?hidden?="@x.test`,
+    `"=\?utf-8?q?hidden?="@x.test`,
+  )
+
+  expect Mailbox { address }.checked() fails Problem.invalid_address(address)
+}
+
 fn written(name: Str) -> Text {
   header_text(Mailbox { name, address: "ann@x.test" }.checked())
 }
@@ -51,6 +62,7 @@ fn written(name: Str) -> Text {
 expect written("Ann Lee") == "Ann Lee <ann@x.test>"
 expect written(`Lee, "Ann" \`) == `"Lee, \"Ann\" \\" <ann@x.test>`
 expect written("Ann\r\nBcc: spy@y.test") == `"Ann Bcc: spy@y.test" <ann@x.test>`
+expect written("=?utf-8?q?x=0D=0A?=") == "= ?utf-8?q?x=0D=0A?= <ann@x.test>"
 
 test "a mail parser finds just the one address, whatever the name" (pieces: List<u8>, rest: Text) {
   parts = ["\"", "\\", ",", "<spy@y.test>", "(", ":", ";", "\n", "Ann"]

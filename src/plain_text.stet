@@ -1,7 +1,14 @@
 // Removes the characters that could start a line where we didn't mean one to start.
 
-// Returns the text on one line, with single spaces between its words, as a header needs it.
+// Returns the text on one line, with single spaces between its words.
 pub fn one_line(text: Str) -> Text { without_controls(text).words().list().join(" ") }
+
+// Returns the text on one line, with no encoded word (RFC 2047) that could decode to a line break.
+// Encoding such a word isn't enough: some mail libraries undo that, and send the word as it was.
+pub fn for_header(text: Str) -> Text { one_line(text).replace("=?", "= ?") }
+
+// Decoders differ on what else an encoded word needs, so we only go by how one begins.
+pub fn may_be_encoded(text: Str) -> Bool { text.contains("=?") }
 
 // Splits the text at LF, CR LF and CR.
 pub fn lines(text: Str) -> List<Text> {

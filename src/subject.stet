@@ -33,7 +33,7 @@ pub fn for_reply(original: Str) -> Text {
   var subject = "Re:"
   for tag in tags { subject.add(" {tag}") }
   if not rest.is_empty() { subject.add(" {rest}") }
-  subject
+  plain_text.for_header(subject)
 }
 
 // Strips one prefix such as "Re:", "RE :", "Re[2]:" or "回复：".

@@ -30,3 +30,10 @@ test "a subject stops changing after the first reply" (pieces: List<u8>, topic: 
   expect for_reply(subject) == subject
   expect not subject.has_controls()
 }
+
+test "a subject can't hold an encoded word, which a mail library would decode again" {
+  expect for_reply("=?utf-8?q?x=0D=0ABcc=3A_spy=40y.test?=")
+    == "Re: = ?utf-8?q?x=0D=0ABcc=3A_spy=40y.test?="
+  expect for_reply("[=?a] ==??=?") == "Re: [= ?a] == ??= ?"
+  expect for_reply("Is 1+1=2? Why?=") == "Re: Is 1+1=2? Why?="
+}

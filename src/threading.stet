@@ -1,5 +1,6 @@
 // Extends the chain of message references, as in RFC 5322, section 3.6.4.
 
+import ./plain_text
 import ./problem { Problem }
 
 // A chain needs room for both its first message and its latest.
@@ -72,6 +73,9 @@ fn read_id(written: Str) -> Text? {
   if id.has_controls() or id.chars.any(c => c.is_space() or c is '<' | '>') {
     fail Problem.invalid_message_id(written)
   }
+
+  // An ID can't be changed to keep it from being decoded, as a subject can.
+  if plain_text.may_be_encoded(id) { fail Problem.invalid_message_id(written) }
 
   id
 }

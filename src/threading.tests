@@ -37,3 +37,11 @@ test "an ID that would break its header is refused" {
   expect extend(id, [], [], 20) fails Problem.invalid_message_id(id)
   expect extend("c@x", [], [id], 20) fails Problem.invalid_message_id(id)
 }
+
+test "an ID that a mail library would decode is refused" {
+  id = "<=?utf-8?q?x=0D=0ABcc=3A_spy=40y.test?=@x>"
+  expect extend(id, [], [], 20) fails Problem.invalid_message_id(id)
+  expect extend("c@x", [id], [], 20) fails Problem.invalid_message_id(id)
+  expect extend("c@x", [], [id], 20) fails Problem.invalid_message_id(id)
+  expect extend("<a=b?c==@x>", [], [], 20).references == ["a=b?c==@x"]
+}
