@@ -5,6 +5,7 @@ pub module
 
 import ./src/body
 import ./src/choices
+import ./src/inert { is_inert }
 import ./src/mailbox
 import ./src/message
 import ./src/passages as reading
@@ -53,6 +54,10 @@ pub type Reply {
   pub readonly references: List<Text>,
   pub readonly body: Text,
 }
+  // No field that goes in a header can start another, whoever writes it there.
+  claim mailbox.is_safe(@from) and is_inert(@subject)
+  claim mailbox.are_safe(@to) and mailbox.are_safe(@cc) and mailbox.are_safe(@bcc)
+  claim threading.are_safe(@references) and if @in_reply_to is some(id) { is_inert(id) }
 
 // The value is one line of UTF-8. Folding and encoding it are left to whatever sends the mail.
 pub data Header { name: Text, value: Text }
@@ -102,13 +107,15 @@ pub fn Reply.recipients(self) -> List<Mailbox> { @to + @cc + @bcc }
 
 // Returns the headers that every recipient sees, so Bcc isn't among them. Empty ones are left out.
 pub fn Reply.headers(self) -> List<Header> {
+  claim every header in result { is_inert(header.value) }
+
   headers = [
     Header { name: "From", value: mailbox.header_text(@from) },
-    Header { name: "To", value: @to.map(mailbox.header_text).join(", ") },
-    Header { name: "Cc", value: @cc.map(mailbox.header_text).join(", ") },
+    Header { name: "To", value: mailbox.header_list(@to) },
+    Header { name: "Cc", value: mailbox.header_list(@cc) },
     Header { name: "Subject", value: @subject },
-    Header { name: "In-Reply-To", value: @in_reply_to.map(id => "<{id}>") else "" },
-    Header { name: "References", value: @references.map(id => "<{id}>").join(" ") },
+    Header { name: "In-Reply-To", value: @in_reply_to.map(id => threading.bracketed(id)) else "" },
+    Header { name: "References", value: threading.header_list(@references) },
   ]
 
   headers.filter(header => not header.value.is_empty())

@@ -2,6 +2,7 @@
 
 import smtp
 import unicode
+import ./inert { is_inert }
 import ./plain_text
 import ./problem { Problem }
 
@@ -31,7 +32,7 @@ internal fn Mailbox.is_among(self, others: Set<Text>) -> Bool { others.has(key(@
 // Returns the mailbox in a form that's safe to put in a header. An address isn't repaired, since a
 // guess could send the reply to a stranger.
 internal fn Mailbox.checked(self) -> Mailbox {
-  claim if succeeds { result.address == @address }
+  claim if succeeds { result.address == @address and is_safe(result) }
 
   if not is_address(@address) { fail Problem.invalid_address(@address) }
   Mailbox { name: plain_text.for_header(@name), address: @address }
@@ -39,15 +40,33 @@ internal fn Mailbox.checked(self) -> Mailbox {
 
 // Writes a checked mailbox as it appears in a header.
 pub fn header_text(mailbox: Mailbox) -> Text {
+  claim if is_safe(mailbox) { is_inert(result) }
+
   Mailbox { name, address } = mailbox
+  prove if is_safe(mailbox) { is_inert(name.bytes.replace(`\`, `\\`).replace(`"`, `\"`)) } by {
+    inert.escaped(name, '\\')
+    inert.escaped(name.bytes.replace(`\`, `\\`), '"')
+  }
+
   if name.is_empty() { return address }
   if name.chars.all(c => c == ' ' or is_atom_char(c)) { return "{name} <{address}>" }
   escaped = name.replace(`\`, `\\`).replace(`"`, `\"`)
   "\"{escaped}\" <{address}>"
 }
 
+// Writes checked mailboxes as the value of a header such as To.
+pub fn header_list(mailboxes: [Mailbox]) -> Text {
+  claim if are_safe(mailboxes) { is_inert(result) }
+
+  items = mailboxes.map(header_text)
+  prove if are_safe(mailboxes) { is_inert(items.join(", ")) } by { inert.listed(items, ", ") }
+  items.join(", ")
+}
+
 // Dots may stand anywhere in the local part, as they do in some real addresses.
 fn is_address(address: Str) -> Bool {
+  claim if result { is_inert(address) } by { inert.without_controls(address) }
+
   (local, after_at) = address.cut_last('@')
   domain = after_at else return false
   not address.has_controls()
@@ -90,6 +109,14 @@ fn ascii_domain(domain: Str) -> Text {
   if domain.is_ascii() { return domain }
   address = smtp.Address.parse_international("x@{domain}") else return domain
   address.with_ascii_domain().as_str().trim_prefix("x@")
+}
+
+pub spec fn is_safe(mailbox: Mailbox) -> Bool {
+  is_inert(mailbox.name) and is_inert(mailbox.address)
+}
+
+pub spec fn are_safe(mailboxes: [Mailbox]) -> Bool {
+  every each in mailboxes { is_safe(each) }
 }
 
 // Whether one of the mailboxes has an address with this key.

@@ -1,14 +1,36 @@
 // Removes the characters that could start a line where we didn't mean one to start.
 
+import ./inert
+
 // Returns the text on one line, with single spaces between its words.
-pub fn one_line(text: Str) -> Text { without_controls(text).words().list().join(" ") }
+pub fn one_line(text: Str) -> Text {
+  claim inert.is_one_line(result)
+
+  words = without_controls(text).words().list()
+  proof inert.words_joined(words)
+  words.join(" ")
+}
 
 // Returns the text on one line, with no encoded word (RFC 2047) that could decode to a line break.
 // Encoding such a word isn't enough: some mail libraries undo that, and send the word as it was.
-pub fn for_header(text: Str) -> Text { one_line(text).replace("=?", "= ?") }
+pub fn for_header(text: Str) -> Text {
+  claim inert.is_inert(result)
+
+  line = one_line(text)
+  proof inert.broken_up(line)
+  line.replace("=?", "= ?")
+}
 
 // Decoders differ on what else an encoded word needs, so we only go by how one begins.
-pub fn may_be_encoded(text: Str) -> Bool { text.contains("=?") }
+pub fn may_be_encoded(text: Str) -> Bool {
+  claim if not result { not inert.has_encoded_word(text) }
+
+  prove every at in 1..text.size {
+    if text[at - 1] == '=' and text[at] == '?' { appears_at(text, "=?", at - 1) }
+  }
+
+  text.contains("=?")
+}
 
 // Splits the text at LF, CR LF and CR.
 pub fn lines(text: Str) -> List<Text> {

@@ -1,6 +1,6 @@
 // Works out who a reply goes to.
 
-import ./mailbox { Mailbox, has_key, has_no_repeats, key, keys }
+import ./mailbox { Mailbox, are_safe, has_key, has_no_repeats, key, keys }
 import ./message { Message, shows }
 import ./problem { Problem }
 
@@ -10,6 +10,10 @@ pub data Recipients { to: List<Mailbox>, cc: List<Mailbox> = [], bcc: List<Mailb
 
 pub fn select(original: Message, own: [Mailbox], kind: Kind) -> Recipients {
   claim if succeeds { has_no_repeats(result.to + result.cc + result.bcc) }
+  claim if succeeds {
+    are_safe(result.to) and are_safe(result.cc) and are_safe(result.bcc)
+  }
+
   claim if succeeds {
     every reader in result.to + result.cc { shows(original, key(reader.address)) }
   }
@@ -111,7 +115,7 @@ fn without(mailboxes: [Mailbox], left_out: Set<Text>) -> List<Mailbox> {
 
 // Returns the first mailbox for each address that isn't in `seen`, and adds those addresses to it.
 fn unseen(mailboxes: [Mailbox], edit seen: Set<Text>) -> List<Mailbox> {
-  claim if succeeds { has_no_repeats(result) }
+  claim if succeeds { has_no_repeats(result) and are_safe(result) }
   claim if succeeds {
     every each in result {
       has_key(mailboxes, key(each.address)) and not (old seen).has(key(each.address))

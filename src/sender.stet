@@ -7,6 +7,7 @@ import ./recipients { Kind }
 
 // Prefers the address that the other side already knows. The name is always the caller's own.
 pub fn select(original: Message, own: [Mailbox], kind: Kind, may_reveal_self: Bool) -> Mailbox {
+  claim if succeeds { mailbox.is_safe(result) }
   claim if succeeds {
     any each in own { each.address == result.address }
   }

@@ -1,6 +1,7 @@
 // Gives a reply's subject one "Re:", however many the thread has collected.
 
 import unicode
+import ./inert
 import ./plain_text
 
 // What mail clients write for "Re" in other languages. The Italian "R" and the Finnish "VS" are
@@ -13,6 +14,8 @@ const reply_words: List<Text> = [
 const counter_bytes = ascii_set("0123456789[]()^* ")
 
 pub fn for_reply(original: Str) -> Text {
+  claim inert.is_inert(result)
+
   line = plain_text.one_line(original)
   var rest: Str = line, tags = Set<Str>()
 

@@ -1,5 +1,6 @@
 // Extends the chain of message references, as in RFC 5322, section 3.6.4.
 
+import ./inert { is_inert }
 import ./plain_text
 import ./problem { Problem }
 
@@ -23,6 +24,8 @@ pub fn extend(
     result.references.first() == root
   }
 
+  claim if succeeds { are_safe(result.references) }
+
   parent = read_id(message_id)
   var ancestors = read_ids(references)
   if ancestors.is_empty() {
@@ -32,6 +35,21 @@ pub fn extend(
   }
 
   Thread { in_reply_to: parent, references: shorten(chain(ancestors, parent), limit) }
+}
+
+// Writes IDs as the value of a header such as References.
+pub fn header_list(ids: [Text]) -> Text {
+  claim if are_safe(ids) { is_inert(result) }
+
+  items = ids.map(bracketed)
+  prove if are_safe(ids) { is_inert(items.join(" ")) } by { inert.listed(items, " ") }
+  items.join(" ")
+}
+
+pub fn bracketed(id: Str) -> Text {
+  claim if is_inert(id) { is_inert(result) }
+
+  "<{id}>"
 }
 
 // Lists each message once, with the parent last, which is where mail clients look for it.
@@ -62,10 +80,16 @@ fn shorten(ids: [Text], limit: MaxReferences) -> List<Text> {
   kept
 }
 
-fn read_ids(written: [Text]) -> List<Text> { written.filter_map(id => read_id(id)) }
+fn read_ids(written: [Text]) -> List<Text> {
+  claim if succeeds { are_safe(result) }
+
+  written.filter_map(id => read_id(id))
+}
 
 // Returns none for an empty ID. One without an @ is accepted, since real mailers write those.
 fn read_id(written: Str) -> Text? {
+  claim if succeeds and result is some(found) { is_inert(found) }
+
   id = written.trim().trim_prefix("<").trim_suffix(">").trim()
   if id.is_empty() { return none }
 
@@ -77,5 +101,10 @@ fn read_id(written: Str) -> Text? {
   // An ID can't be changed to keep it from being decoded, as a subject can.
   if plain_text.may_be_encoded(id) { fail Problem.invalid_message_id(written) }
 
+  proof inert.without_controls(id)
   id
+}
+
+pub spec fn are_safe(ids: [Text]) -> Bool {
+  every id in ids { is_inert(id) }
 }
