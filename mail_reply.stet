@@ -84,6 +84,19 @@ pub fn build(
       and every each in own { message.is_hidden(original, each.address) }
   }
 
+  claim if succeeds {
+    any each in own { each.address == result.from.address }
+  }
+
+  // A reply to all leaves out no visible reader but us, unless the author asked for that.
+  claim if succeeds and kind == :all and original.followup_to.is_empty() {
+    every reader in original.to + original.cc {
+      mailbox.has_key(own, mailbox.key(reader.address))
+        or mailbox.has_key(result.to, mailbox.key(reader.address))
+        or mailbox.has_key(result.cc, mailbox.key(reader.address))
+    }
+  }
+
   from = sender.select(original, own, kind, options.may_reveal_self)
   readers = recipients.select(original, own, kind)
   thread = threading.extend(
@@ -108,6 +121,17 @@ pub fn Reply.recipients(self) -> List<Mailbox> { @to + @cc + @bcc }
 // Returns the headers that every recipient sees, so Bcc isn't among them. Empty ones are left out.
 pub fn Reply.headers(self) -> List<Header> {
   claim every header in result { is_inert(header.value) }
+  claim every header in result {
+    header.name is "From" | "To" | "Cc" | "Subject" | "In-Reply-To" | "References"
+  }
+
+  claim result.all_distinct(header => header.name)
+  claim says(result, "From", mailbox.header_text(@from))
+  claim says(result, "To", mailbox.header_list(@to))
+  claim says(result, "Cc", mailbox.header_list(@cc))
+  claim says(result, "Subject", @subject)
+  claim says(result, "In-Reply-To", @in_reply_to.map(id => threading.bracketed(id)) else "")
+  claim says(result, "References", threading.header_list(@references))
 
   headers = [
     Header { name: "From", value: mailbox.header_text(@from) },
@@ -119,6 +143,20 @@ pub fn Reply.headers(self) -> List<Header> {
   ]
 
   headers.filter(header => not header.value.is_empty())
+}
+
+// Nobody can tell from the headers who got a blind copy, or whether anyone did.
+pub proof fn headers_hide_blind_copies(reply: Reply) {
+  claim reply.headers() == Reply { ..reply, bcc: [] }.headers()
+}
+
+// Whether a header has this value, or is left out if the value is empty.
+spec fn says(headers: [Header], name: Str, value: Str) -> Bool {
+  if value.size == 0 {
+    every header in headers { header.name != name }
+  } else {
+    any header in headers { header.name == name and header.value == value }
+  }
 }
 
 fn write_body(original: Message, answers: [Answer], options: Options) -> Text {

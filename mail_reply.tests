@@ -88,6 +88,42 @@ test "a blind copy is delivered, but isn't in the headers" {
     == ["From: Help Desk <help@shop.test>", "To: bob@x.test", "Subject: Re:"]
 }
 
+test "a mail parser finds each visible recipient in their own header, and no hidden one" {
+  to = numbered("to", each(0..4))
+  cc = numbered("cc", each(0..4))
+  bcc = numbered("hidden", each(1..4))
+  reply = build(Message { from: [me], to, cc, bcc }, [me], :all, [])
+  expect reply.recipients() == to + cc + bcc
+
+  mail = header_lines(reply).join("\r\n") + "\r\n\r\n" + reply.body
+  expect not mail.contains("hidden")
+  expect listed_in(mail, "From") == [me]
+  expect (listed_in(mail, "To"), listed_in(mail, "Cc"))
+    == if to.is_empty() { (cc, to) } else { (to, cc) }
+}
+
+fn numbered(name: Str, size: Int) -> List<Mailbox> {
+  List.filled_by(size, at => Mailbox { name: "{name}, {at}", address: "{name}{at}@x.test" })
+}
+
+fn listed_in(mail: Str, header: Str) -> List<Mailbox> {
+  value = mime.Headers.parse(mail).get(header) else return []
+  mime.parse_mailboxes_strict(value)
+    .map(found => Mailbox { name: found.name, address: found.address })
+}
+
+test "someone else's blind copies make no difference to a reply" {
+  original = Message { ..question, list_post: Mailbox { address: "dev@x.test" } }
+  kind = each(Kind.author, :all, :list)
+  answers = [Answer { quote: :whole }]
+  expect build(
+    Message { ..original, bcc: each([auditor], [bob], [ann, auditor]) },
+    [me],
+    kind,
+    answers,
+  ) == build(Message { ..original, bcc: [] }, [me], kind, answers)
+}
+
 test "no text in the original can add a header" (before: Text, after: Text) {
   line_break = each("", "\r\n", "\n", "\u{85}", "\u{2028}", "=?utf-8?q?=0D=0A?=")
   hostile = before + line_break + after
