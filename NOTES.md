@@ -30,8 +30,8 @@ Recipients
 - The caller is a recipient only of a reply to a note to themselves, or if they are the list.
 
 Threading and subjects
-- If there are no References, a single In-Reply-To stands in for them. Each ID is listed once, and a
-  message that refers to itself is listed last.
+- If there are no References, a single In-Reply-To stands in for them. Each ID is listed once, in its
+  first place, but a message that refers to itself is listed last.
 - The reply prefixes of other languages are tidied too. A leading `[tag]` is kept once, after `Re:`.
   `Fwd:` and all that follows it are kept.
 

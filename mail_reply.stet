@@ -97,6 +97,20 @@ pub fn build(
     }
   }
 
+  // Every kind of reply stays in its thread.
+  spec ancestry = threading.ancestry(original.in_reply_to, original.references)
+  spec history = threading.history(original.message_id, original.in_reply_to, original.references)
+
+  claim if succeeds {
+    threading.keeps_ends(result.references, history, options.max_references)
+  }
+
+  claim if succeeds { result.in_reply_to == threading.id_in(original.message_id) }
+  claim if succeeds and result.in_reply_to is some(parent) { result.references.last() == parent }
+  claim if succeeds and ancestry.first() is some(root) and root != result.in_reply_to {
+    result.references.first() == root
+  }
+
   from = sender.select(original, own, kind, options.may_reveal_self)
   readers = recipients.select(original, own, kind)
   thread = threading.extend(

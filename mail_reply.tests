@@ -55,6 +55,17 @@ test "the options change the wording, the width and the length of the chain" {
   expect reply.references == ["a", "2@x.test"]
 }
 
+test "every kind of reply stays in its thread" {
+  kind = each(Kind.author, :all, :list)
+  original = Message { ..question, list_post: bob, references: ["a", "b", "c", "b", "d"] }
+  reply = build(original, [me], kind, [], Options { max_references: 4 })
+  expect reply.in_reply_to == "2@x.test" and reply.references == ["a", "c", "d", "2@x.test"]
+
+  second = Message { ..original, references: [], in_reply_to: ["<a>"] }
+  expect build(second, [me], kind, [], Options { max_references: 2 }).references
+    == ["a", "2@x.test"]
+}
+
 test "a hidden recipient has to agree before a reply to all reveals them" {
   expect build(question, [auditor], :all, []) fails :would_reveal_self
   expect build(question, [auditor], :all, [], Options { may_reveal_self: true }).from == auditor

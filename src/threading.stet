@@ -25,6 +25,16 @@ pub fn extend(
   }
 
   claim if succeeds { are_safe(result.references) }
+  claim if succeeds { result.in_reply_to == id_in(message_id) }
+  claim if succeeds {
+    keeps_ends(result.references, history(message_id, in_reply_to, references), limit)
+  }
+
+  claim if succeeds
+      and ancestry(in_reply_to, references).first() is some(root)
+      and root != result.in_reply_to {
+    result.references.first() == root
+  }
 
   parent = read_id(message_id)
   var ancestors = read_ids(references)
@@ -58,9 +68,13 @@ fn chain(ancestors: [Text], parent: Text?) -> List<Text> {
   claim every id in result { ancestors.has(id) or id == parent }
   claim if parent is some(id) { result.last() == id }
   claim if ancestors.first() is some(root) and root != parent { result.first() == root }
+  claim result == in_order(ancestors, parent)
 
   var ids = List<Text>(), seen = Set<Text>()
-  for id in ancestors {
+  for at, id in ancestors {
+    invariant ids == first_mentions(ancestors[..at], parent)
+    invariant every other: Text { seen.has(other) == ids.has(other) }
+
     if id != parent and seen.add(id) { ids.push(id) }
   }
 
@@ -81,7 +95,7 @@ fn shorten(ids: [Text], limit: MaxReferences) -> List<Text> {
 }
 
 fn read_ids(written: [Text]) -> List<Text> {
-  claim if succeeds { are_safe(result) }
+  claim if succeeds { are_safe(result) and result == ids_in(written) }
 
   written.filter_map(id => read_id(id))
 }
@@ -89,6 +103,7 @@ fn read_ids(written: [Text]) -> List<Text> {
 // Returns none for an empty ID. One without an @ is accepted, since real mailers write those.
 fn read_id(written: Str) -> Text? {
   claim if succeeds and result is some(found) { is_inert(found) }
+  claim if succeeds { result == id_in(written) }
 
   id = written.trim().trim_prefix("<").trim_suffix(">").trim()
   if id.is_empty() { return none }
@@ -107,4 +122,43 @@ fn read_id(written: Str) -> Text? {
 
 pub spec fn are_safe(ids: [Text]) -> Bool {
   every id in ids { is_inert(id) }
+}
+
+// Whether a chain is as long as its limit allows, and has the first and the latest of these IDs.
+pub spec fn keeps_ends(kept: [Text], ids: [Text], limit: Int) -> Bool {
+  kept.size == min(ids.size, limit)
+    and kept.first() == ids.first()
+    and every back in 1..kept.size { kept[kept.size - back] == ids[ids.size - back] }
+}
+
+// The whole chain from the thread's first message to the one that has these headers.
+pub spec fn history(message_id: Str, in_reply_to: [Text], references: [Text]) -> [Text] {
+  in_order(ancestry(in_reply_to, references), id_in(message_id))
+}
+
+// The earlier messages, as a message's own headers list them.
+pub spec fn ancestry(in_reply_to: [Text], references: [Text]) -> [Text] {
+  if ids_in(references).size == 0 and ids_in(in_reply_to).size == 1 {
+    ids_in(in_reply_to)
+  } else {
+    ids_in(references)
+  }
+}
+
+spec fn in_order(ancestors: [Text], parent: Text?) -> [Text] {
+  earlier = first_mentions(ancestors, parent)
+  if parent is some(id) { earlier + [id] } else { earlier }
+}
+
+spec fn first_mentions(ids: [Text], left_out: Text?) -> [Text] {
+  last = ids.last() else return []
+  earlier = first_mentions(ids[..ids.size - 1], left_out)
+  if last == left_out or earlier.has(last) { earlier } else { earlier + [last] }
+}
+
+spec fn ids_in(written: [Text]) -> [Text] { written.filter_map(each => id_in(each)) }
+
+pub spec fn id_in(written: Str) -> Text? {
+  id = written.trim().trim_prefix("<").trim_suffix(">").trim()
+  if id.size == 0 { none } else { id }
 }
