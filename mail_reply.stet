@@ -5,7 +5,9 @@ pub module
 
 import ./src/body
 import ./src/choices
+import ./src/credits
 import ./src/inert { is_inert }
+import ./src/intended
 import ./src/mailbox
 import ./src/message
 import ./src/passages as reading
@@ -63,7 +65,12 @@ pub type Reply {
 pub data Header { name: Text, value: Text }
 
 // Returns the paragraphs, list items and single lines that an answer can choose by number.
-pub fn passages(original: Message) -> List<Passage> { reading.read(original.body, original.format) }
+pub fn passages(original: Message) -> List<Passage> {
+  claim reading.credited(result) == plain_text.lines(original.body)
+    .flat_map(line => credits.of_line(line, original.format == :fixed, 0))
+
+  reading.read(original.body, original.format)
+}
 
 // Builds a reply. `own` is all of the caller's addresses, with the usual one first. Only what the
 // answers choose is quoted, and they may come in any order.
@@ -109,6 +116,16 @@ pub fn build(
   claim if succeeds and result.in_reply_to is some(parent) { result.references.last() == parent }
   claim if succeeds and ancestry.first() is some(root) and root != result.in_reply_to {
     result.references.first() == root
+  }
+
+  claim if succeeds {
+    credits.of_body(result.body)
+      == intended.reply(passages(original), body.excerpts(passages(original), answers), body.Frame {
+        opening: options.opening,
+        attribution: options.attribution else usual_attribution(original),
+        omission_mark: options.omission_mark,
+        closing: options.closing,
+      })
   }
 
   from = sender.select(original, own, kind, options.may_reveal_self)

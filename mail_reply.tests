@@ -206,6 +206,14 @@ test "quoting a whole message puts each word one level deeper" (picks: List<u8>,
   expect credited(reply.body) == credited(text).map(((depth, word)) => (depth + 1, word))
 }
 
+test "a quotation of any depth goes one level deeper, and its answer isn't quoted" {
+  depth = each(0, 1, 5, 6, 7, 30, 300)
+  original = Message { from: [ann], body: ">".repeat(depth) + " Who? When?" }
+  answers = [Answer { quote: :whole }, Answer { quote: :phrase("Who?"), text: "Me." }]
+  reply = build(original, [me], :author, answers, Options { attribution: "" })
+  expect credited(reply.body) == [(depth + 1, "Who?"), (0, "Me."), (depth + 1, "When?")]
+}
+
 test "any body can be answered at any phrase in it" (
   text: Text,
   format: Format,

@@ -1,10 +1,12 @@
 // Lays out a reply's body: the chosen passages, the answers between them, and what was left out.
 
 import ./choices { Choice, Index, Spot }
+import ./credits
+import ./intended
 import ./passages { Passage }
 import ./plain_text
 import ./shape
-import ./wrapping { Block }
+import ./wrapping { Block, credits_in }
 
 // New text, and the part of the original that it follows. With no text, that part is just quoted.
 pub data Answer { quote: Choice, text: Text = "" }
@@ -13,11 +15,11 @@ pub data Answer { quote: Choice, text: Text = "" }
 pub data Frame { opening: Str, attribution: Str, omission_mark: Str, closing: Str }
 
 // What to quote before an answer. It's empty if an earlier answer's excerpt ended at the same spot.
-data Excerpt { start: Spot, end: Spot, answer: Text }
+pub data Excerpt { start: Spot, end: Spot, answer: Text }
 
 pub fn lay_out(original: [Passage], answers: [Answer], frame: Frame) -> List<Block> {
   claim if succeeds {
-    every block in result { is_faithful(block, original) }
+    credits_in(result) == intended.reply(original, excerpts(original, answers), frame)
   }
 
   var blocks = List<Block>(), reached = Spot { passage: 0 }
@@ -27,7 +29,13 @@ pub fn lay_out(original: [Passage], answers: [Answer], frame: Frame) -> List<Blo
   if is_quoting { blocks += own_words(frame.attribution) }
 
   // The mark is our own remark, so it's never put behind the author's quote marks.
-  for excerpt in excerpts(original, answers) {
+  chosen = excerpts(original, answers)
+  spec above = credits_in(blocks)
+  for at, excerpt in chosen {
+    invariant reached == intended.reached(chosen[..at])
+    invariant credits_in(blocks)
+      == above + intended.dialogue(original, chosen[..at], frame.omission_mark)
+
     if excerpt.start > reached { blocks += own_words(frame.omission_mark) }
     add_quotation(edit blocks, original, excerpt.start, excerpt.end)
     add_section(edit blocks, excerpt.answer)
@@ -37,13 +45,16 @@ pub fn lay_out(original: [Passage], answers: [Answer], frame: Frame) -> List<Blo
   if is_quoting and reached.passage < original.size { blocks += own_words(frame.omission_mark) }
   add_section(edit blocks, frame.closing)
 
+  prove every depth: Size { credits.of_text(depth, []).size == 0 }
   if blocks.last() is some(last) and last.text.is_empty() { _ = blocks.pop() }
   blocks
 }
 
 // Puts the answers in the original's order, and divides what they quote so that nothing is
 // repeated.
-fn excerpts(original: [Passage], answers: [Answer]) -> List<Excerpt> {
+pub fn excerpts(original: [Passage], answers: [Answer]) -> List<Excerpt> {
+  claim if succeeds { result.size == answers.size }
+
   index = Index(original)
   var excerpts = answers.map(answer => {
     span = index.span(answer.quote)
@@ -62,13 +73,19 @@ fn excerpts(original: [Passage], answers: [Answer]) -> List<Excerpt> {
 }
 
 fn add_quotation(edit blocks: List<Block>, original: [Passage], start: Spot, end: Spot) {
-  proved require every block in blocks { is_faithful(block, original) }
-
-  claim every block in blocks { is_faithful(block, original) }
+  claim credits_in(blocks) == credits_in(old blocks) + intended.quoted(original, start, end)
 
   var at = start
+  spec var added: [credits.Credit] = []
   while at < end {
     decreases end.passage + 1 - at.passage
+    invariant credits_in(blocks) == credits_in(old blocks) + added
+    invariant if start < end {
+      intended.up_to(original, if at < end { at } else { end })
+        == intended.up_to(original, start) + added
+    } else {
+      at == start and added.size == 0
+    }
 
     passage = original[at.passage]
     stop = if at.passage == end.passage { end.offset } else { passage.text.size }
@@ -77,11 +94,13 @@ fn add_quotation(edit blocks: List<Block>, original: [Passage], start: Spot, end
         and at.offset == 0
         and blocks.last() is some(above)
         and above.depth > 0 {
+      proof credits.no_ink(min(above.depth, depth), [])
       blocks.push(Block { depth: min(above.depth, depth) })
     }
 
     text = passage.text[at.offset..stop]
-    prove appears_at(passage.text, text, at.offset)
+    proof intended.advanced(original, at, stop)
+    spec added += credits.of_text(depth, text)
     blocks.push(Block { depth, text, is_preformatted: passage.is_preformatted })
     at = Spot { passage: at.passage + 1 }
   }
@@ -89,8 +108,9 @@ fn add_quotation(edit blocks: List<Block>, original: [Passage], start: Spot, end
 
 // Adds new text with a blank line on each side.
 fn add_section(edit blocks: List<Block>, text: Str) {
-  claim every block in blocks { block.depth == 0 or (old blocks).has(block) }
+  claim credits_in(blocks) == credits_in(old blocks) + intended.unquoted(text)
 
+  proof credits.no_ink(0, [])
   section = own_words(text)
   if section.is_empty() { return }
   if blocks.last() is some(above) and not above.text.is_empty() { blocks.push(Block { depth: 0 }) }
@@ -100,24 +120,53 @@ fn add_section(edit blocks: List<Block>, text: Str) {
 
 // Returns a block for each of the caller's lines, apart from blank ones at either end.
 fn own_words(text: Str) -> List<Block> {
-  claim every block in result { block.depth == 0 }
+  claim credits_in(result) == intended.unquoted(text)
 
   lines = plain_text.lines(text)
+  prove every line in lines {
+    if line.trim().is_empty() { credits.of_text(0, line).size == 0 }
+  } by {
+    credits.trimmed(0, line)
+    credits.no_ink(0, [])
+  }
+
+  prove intended.unquoted(text) == intended.at_depth_0(lines)
   first = lines.find_where(line => not line.trim().is_empty()) else return []
   last = lines.find_last_where(line => not line.trim().is_empty()) else return []
-  lines[first..last + 1].map(line => own_line(line))
+  blocks = lines[first..last + 1].map(line => own_line(line))
+  proof blank_ends_dropped(lines, first, last + 1, blocks)
+  blocks
 }
 
 fn own_line(line: Str) -> Block {
+  claim result.depth == 0 and credits.of_text(0, result.text) == credits.of_text(0, line)
+
+  proof credits.trimmed(0, line)
+
   // Mail clients only recognize a signature if this line keeps its space.
   if line == "-- " { return Block { depth: 0, text: line, is_preformatted: true } }
   text = line.trim_end()
   Block { depth: 0, text, is_preformatted: shape.is_preformatted(text) }
 }
 
-// Whatever stands behind quote marks is taken from a passage that's one level less deep.
-spec fn is_faithful(block: Block, original: [Passage]) -> Bool {
-  block.depth == 0 or block.text.size == 0 or any passage in original {
-    passage.depth + 1 == block.depth and passage.text.contains(block.text)
+proof fn blank_ends_dropped(lines: [Text], from: Int, to: Int, blocks: [Block]) {
+  require 0 <= from <= to <= lines.size, blocks.size == to - from
+  require every at in 0..lines.size { from <= at < to or credits.of_text(0, lines[at]).size == 0 }
+  require every at in 0..blocks.size {
+    credits.of_text(blocks[at].depth, blocks[at].text) == credits.of_text(0, lines[from + at])
   }
+
+  claim credits_in(blocks) == intended.at_depth_0(lines)
+
+  prove lines == lines[..from] + lines[from..to] + lines[to..]
+  prove intended.at_depth_0(lines[..from]).size == 0
+  prove intended.at_depth_0(lines[to..]).size == 0
+
+  flat_map_same(
+    blocks,
+    block => credits.of_text(block.depth, block.text),
+    lines[from..to],
+    line => credits.of_text(0, line),
+  )
+  prove credits_in(blocks) == intended.at_depth_0(lines[from..to])
 }

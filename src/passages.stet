@@ -103,6 +103,6 @@ fn may_continue(open: Passage, text: Str) -> Bool {
 
 fn first_word(text: Str) -> Str { text.trim_start().cut(' ').0 }
 
-spec fn credited(passages: [Passage]) -> [credits.Credit] {
+pub spec fn credited(passages: [Passage]) -> [credits.Credit] {
   passages.flat_map(passage => credits.of_text(passage.depth, passage.text))
 }

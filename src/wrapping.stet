@@ -14,8 +14,7 @@ pub data Block { depth: Size, text: Text = "", is_preformatted: Bool = false }
 
 // Returns the blocks as lines that each end with a line feed.
 pub fn write(blocks: [Block], width: Width) -> Text {
-  claim credits.of_body(result)
-    == blocks.flat_map(block => credits.of_text(block.depth, block.text))
+  claim credits.of_body(result) == credits_in(blocks)
 
   var body = ""
   for block in blocks { add_rows(edit body, block.depth, rows(block, width)) }
@@ -107,4 +106,8 @@ fn row_starts(text: Str, room: Int, hang: Int) -> List<Size> {
   }
 
   starts
+}
+
+pub spec fn credits_in(blocks: [Block]) -> [credits.Credit] {
+  blocks.flat_map(block => credits.of_text(block.depth, block.text))
 }
