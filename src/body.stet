@@ -29,12 +29,12 @@ pub fn lay_out(original: [Passage], answers: [Answer], frame: Frame) -> List<Blo
   if is_quoting { blocks += own_words(frame.attribution) }
 
   // The mark is our own remark, so it's never put behind the author's quote marks.
-  chosen = excerpts(original, answers)
+  parts = excerpts(original, answers)
   spec above = credits_in(blocks)
-  for at, excerpt in chosen {
-    invariant reached == intended.reached(chosen[..at])
+  for at, excerpt in parts {
+    invariant reached == intended.reached(parts[..at])
     invariant credits_in(blocks)
-      == above + intended.dialogue(original, chosen[..at], frame.omission_mark)
+      == above + intended.dialogue(original, parts[..at], frame.omission_mark)
 
     if excerpt.start > reached { blocks += own_words(frame.omission_mark) }
     add_quotation(edit blocks, original, excerpt.start, excerpt.end)
@@ -53,23 +53,69 @@ pub fn lay_out(original: [Passage], answers: [Answer], frame: Frame) -> List<Blo
 // Puts the answers in the original's order, and divides what they quote so that nothing is
 // repeated.
 pub fn excerpts(original: [Passage], answers: [Answer]) -> List<Excerpt> {
+  claim if succeeds { result.size == answers.size and are_in_order(result) }
+  claim if succeeds {
+    every spot: Spot {
+      covers(result, spot) == covers(chosen(original, answers), spot)
+    }
+  }
+
+  claim if succeeds {
+    is_permutation(placings(result), placings(chosen(original, answers)))
+  }
+
+  var excerpts = chosen(original, answers)
+  spec unsorted = excerpts
+  excerpts.sort_by(excerpt => excerpt.end)
+  prove every spot: Spot { covers(excerpts, spot) == covers(unsorted, spot) }
+  prove is_permutation(placings(excerpts), placings(unsorted))
+  divide(edit excerpts)
+  excerpts
+}
+
+// Returns all that each answer chooses, in the caller's order.
+fn chosen(original: [Passage], answers: [Answer]) -> List<Excerpt> {
   claim if succeeds { result.size == answers.size }
+  claim if succeeds {
+    every at, answer in answers {
+      result[at].answer == answer.text
+        and choices.fits(answer.quote, original.size, result[at].start, result[at].end)
+    }
+  }
 
   index = Index(original)
-  var excerpts = answers.map(answer => {
+  answers.map(answer => {
     span = index.span(answer.quote)
     Excerpt { start: span.start, end: span.end, answer: answer.text }
   })
+}
 
-  excerpts.sort_by(excerpt => excerpt.end)
-
-  // Where a choice reaches back past the end of the one before it, that one quotes the shared part.
-  for at in reverse 1..excerpts.size {
-    if excerpts[at].start < excerpts[at - 1].start { excerpts[at - 1].start = excerpts[at].start }
-    if excerpts[at].start < excerpts[at - 1].end { excerpts[at].start = excerpts[at - 1].end }
+// Where a choice reaches back past the end of the one before it, that one quotes the shared part.
+fn divide(edit excerpts: List<Excerpt>) {
+  proved require every later in 0..excerpts.size {
+    every earlier in 0..later { excerpts[earlier].end <= excerpts[later].end }
   }
 
-  excerpts
+  claim placings(excerpts) == placings(old excerpts) and are_in_order(excerpts)
+  claim every spot: Spot { covers(excerpts, spot) == covers(old excerpts, spot) }
+
+  for at in reverse 1..excerpts.size {
+    invariant excerpts.size == (old excerpts).size
+    invariant every i in 0..excerpts.size {
+      excerpts[i].end == (old excerpts)[i].end and excerpts[i].answer == (old excerpts)[i].answer
+    }
+
+    invariant every i in max(at, 1)..excerpts.size { excerpts[i - 1].end <= excerpts[i].start }
+    invariant every spot: Spot { covers(excerpts, spot) == covers(old excerpts, spot) }
+
+    spec before = excerpts
+    if excerpts[at].start < excerpts[at - 1].start { excerpts[at - 1].start = excerpts[at].start }
+    if excerpts[at].start < excerpts[at - 1].end { excerpts[at].start = excerpts[at - 1].end }
+    prove every spot: Spot { covers(excerpts, spot) == covers(before, spot) } by {
+      prove (holds(excerpts[at - 1], spot) or holds(excerpts[at], spot))
+        == (holds(before[at - 1], spot) or holds(before[at], spot))
+    }
+  }
 }
 
 fn add_quotation(edit blocks: List<Block>, original: [Passage], start: Spot, end: Spot) {
@@ -147,6 +193,24 @@ fn own_line(line: Str) -> Block {
   if line == "-- " { return Block { depth: 0, text: line, is_preformatted: true } }
   text = line.trim_end()
   Block { depth: 0, text, is_preformatted: shape.is_preformatted(text) }
+}
+
+// Whether each excerpt lies wholly after the ones before it, so that nothing is quoted twice.
+spec fn are_in_order(excerpts: [Excerpt]) -> Bool {
+  every at in 1..excerpts.size {
+    excerpts[at - 1].end <= excerpts[at].start and excerpts[at - 1].end <= excerpts[at].end
+  }
+}
+
+spec fn covers(excerpts: [Excerpt], spot: Spot) -> Bool {
+  any excerpt in excerpts { holds(excerpt, spot) }
+}
+
+spec fn holds(excerpt: Excerpt, spot: Spot) -> Bool { excerpt.start <= spot and spot < excerpt.end }
+
+// Each answer, and the spot that it follows.
+spec fn placings(excerpts: [Excerpt]) -> [(Spot, Text)] {
+  excerpts.map(excerpt => (excerpt.end, excerpt.answer))
 }
 
 proof fn blank_ends_dropped(lines: [Text], from: Int, to: Int, blocks: [Block]) {

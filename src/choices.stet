@@ -51,6 +51,8 @@ pub fn Index.new(passages: [Passage]) -> Index {
 }
 
 pub fn Index.span(self, choice: Choice) -> Span {
+  claim if succeeds { fits(choice, @passage_count, result.start, result.end) }
+
   match choice {
     :whole => @everything()
     :passage(number) => @range(number, number)
@@ -87,4 +89,16 @@ fn Index.find(self, phrase: Str, within: Span) -> Span {
 
 fn Index.position(self, spot: Spot) -> Size {
   @cuts[@cuts.partition_point(cut => cut.spot < spot)].in_words
+}
+
+// Whether a choice of whole passages is just what lies between two spots. It allows any phrase.
+pub spec fn fits(choice: Choice, passage_count: Int, start: Spot, end: Spot) -> Bool {
+  (first, last) = match choice {
+    :whole => (0, passage_count - 1)
+    :passage(number) => (number, number)
+    :passages(from, to) => (from, to)
+    :phrase(_) | :phrase_in(_, _) => return true
+  }
+
+  start.passage == first and start.offset == 0 and end.passage == last + 1 and end.offset == 0
 }
