@@ -57,6 +57,58 @@ spec fn one_deeper(original: [Passage]) -> [Credit] {
   original.flat_map(passage => credits.of_text(passage.depth + 1, passage.text))
 }
 
+// Nobody is credited with another's words: a quotation is an unbroken stretch of the original,
+// exactly one level deeper.
+pub proof fn quotations_are_faithful(original: [Passage], start: Spot, end: Spot) {
+  require original.size <= 1 << 48
+
+  spec said = deepened(passages.credited(original))
+
+  claim (up_to(original, start) + quoted(original, start, end)).is_prefix_of(said)
+  claim quoted(original, Spot { passage: 0 }, Spot { passage: original.size }) == said
+
+  all_deepened(original)
+  in_original(original, start)
+  in_original(original, end)
+  credits.no_ink(0, [])
+  prove up_to(original, Spot { passage: 0 }).size == 0
+}
+
+// Nor is anyone credited with the replier's words.
+pub proof fn new_words_are_not_quoted(text: Str) {
+  claim every credit in unquoted(text) { credit.depth == 0 }
+}
+
+spec fn deepened(said: [Credit]) -> [Credit] {
+  said.map(credit => Credit { depth: credit.depth + 1, byte: credit.byte })
+}
+
+proof fn all_deepened(original: [Passage]) {
+  decreases original.size
+
+  claim one_deeper(original) == deepened(passages.credited(original))
+
+  if original.last() is some(last) {
+    all_deepened(original[..original.size - 1])
+    prove credits.of_text(last.depth + 1, last.text)
+      == deepened(credits.of_text(last.depth, last.text))
+  }
+}
+
+proof fn in_original(original: [Passage], spot: Spot) {
+  claim up_to(original, spot).is_prefix_of(one_deeper(original))
+
+  if original.get(spot.passage) is some(passage) {
+    cut = min(spot.offset, passage.text.size)
+    credits.joined(passage.depth + 1, passage.text.bytes[..cut], passage.text.bytes[cut..])
+    prove original == original[..spot.passage] + [passage] + original[spot.passage + 1..]
+    prove one_deeper(original)
+      == up_to(original, spot)
+        + credits.of_text(passage.depth + 1, passage.text.bytes[cut..])
+        + one_deeper(original[spot.passage + 1..])
+  }
+}
+
 // Quoting more of a passage, up to its end or to a spot inside it.
 pub proof fn advanced(original: [Passage], at: Spot, stop: Size) {
   require at.passage < original.size, at.offset <= stop <= original[at.passage].text.size
