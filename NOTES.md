@@ -22,7 +22,8 @@
 ## Other rules
 Recipients
 - Addresses are the same if they differ only in case, Unicode normal form, quoting of the local part,
-  a final dot, or the punycode form of the domain. `ann+shop@` and `ann@` are different.
+  or the domain's final dot, wide letters and dots, or punycode form. `ann+shop@` and `ann@` are
+  different, and so are the Turkish `İ` and `ı` from `i`.
 - A repeated address keeps its first spelling and name, and its first place in the order To, Cc, Bcc.
 - Reply-To takes the author's place even in a reply to all. It's ignored if it only names the caller.
 - The caller's own message with nobody else in To is answered to its Reply-To, as a web form needs.

@@ -15,10 +15,32 @@ const atom_marks = ascii_set("!#$%&'*+-/=?^_`\{|}~")
 //
 // The standard lets a host tell Ann@ from ann@, but hosts don't, and people type both.
 pub fn key(address: Str) -> Text {
-  lower = unicode.nfc(unicode.lower_simple(address.trim()))
-  (local, after_at) = lower.cut_last('@')
-  domain = after_at else return lower
-  "{unquoted(local) else local}@{ascii_domain(domain.trim_suffix("."))}"
+  (local, after_at) = address.trim().cut_last('@')
+  domain = after_at else return local_key(local)
+  "{local_key(local)}@{domain_key(domain)}"
+}
+
+// The case is changed while the accents stand apart, or İ would lose its dot in only one spelling.
+fn local_key(local: Str) -> Text {
+  text = unquoted(local) else local
+  if text.is_ascii() { return text.lower_ascii() }
+  unicode.nfc(unicode.fold_simple(unicode.nfd(text)))
+}
+
+// A domain isn't folded, since ς and σ make different ones. Wide letters and dots don't.
+fn domain_key(domain: Str) -> Text {
+  if domain.is_ascii() { return domain.trim_suffix(".").lower_ascii() }
+  var narrow = ""
+  for c in domain.chars { narrow.push_char(narrowed(c)) }
+  ascii_domain(unicode.nfc(unicode.lower_simple(unicode.nfd(narrow))).trim_suffix("."))
+}
+
+fn narrowed(c: Char) -> Char {
+  match c {
+    '。' | '｡' => '.'
+    '！'..='～' => Char(u8(Int(c) - Int('！') + Int('!')))
+    else => c
+  }
 }
 
 pub fn keys(mailboxes: [Mailbox]) -> Set<Text> {

@@ -6,10 +6,35 @@ test "every spelling of an address has the same key" {
   expect key("ZOË@Müller.de") == key("zoe\u{308}@xn--mller-kva.de")
 }
 
+test "a final sigma, a dotted I and a wide domain don't make another address" {
+  expect key("οδος@x.test") == key("ΟΔΟΣ@x.test")
+  expect key("İ@İ.test") == key("I\u{307}@I\u{307}.test")
+  expect key(each("ann@ｘ.test", "ann@x。test", "ann@Ｘ．test｡")) == "ann@x.test"
+}
+
+test "no character's case or normal form makes another address" {
+  for code in 0x21..0x1_f000 {
+    c = Char.of(u32(code)) else continue
+    (whole, apart) = ("{c}", unicode.nfd("{c}"))
+    if apart != whole {
+      expect key("{whole}@{whole}.test") == key("{apart}@{apart}.test")
+    }
+
+    // The Turkish İ and ı are letters of their own, and not cases of i.
+    if c is 'İ' | 'ı' { continue }
+    upper = unicode.upper_char(c)
+    lower = unicode.lower_char(c)
+    if upper != c { expect key("{c}@x.test") == key("{upper}@x.test") }
+    if lower != c { expect key("{c}@{c}.test") == key("{lower}@{lower}.test") }
+  }
+}
+
 test "addresses that may be different people have different keys" {
   expect key(each("ann+shop@x.test", "a.nn@x.test", "ann@y.test", "änn@x.test"))
     != key("ann@x.test")
   expect key("ann@straße.de") != key("ann@strasse.de")
+  expect key("ann@οδος.gr") != key("ann@οδοσ.gr")
+  expect key(each("ali@İ.test", "ali@ı.test", "alı@i.test")) != key("ali@i.test")
 }
 
 test "unusual addresses are accepted" {

@@ -41,6 +41,13 @@ pub fn select(original: Message, own: [Mailbox], kind: Kind) -> Recipients {
   }
 
   bcc = unseen(wanted.bcc, edit seen)
+
+  // Each list leaves out what the earlier ones have seen. Saying so keeps the proof short.
+  prove every each in cc { not has_key(to, key(each.address)) }
+  prove every each in bcc {
+    not has_key(to, key(each.address)) and not has_key(cc, key(each.address))
+  }
+
   proof mailbox.no_repeats_when_joined(to, cc)
   proof mailbox.no_repeats_when_joined(to + cc, bcc)
 
