@@ -95,6 +95,10 @@ pub fn build(
     any each in own { each.address == result.from.address }
   }
 
+  claim if succeeds and sender.is_unseen(original, own) {
+    kind == :author or options.may_reveal_self
+  }
+
   // A reply to all leaves out no visible reader but us, unless the author asked for that.
   claim if succeeds and kind == :all and original.followup_to.is_empty() {
     every reader in original.to + original.cc {
@@ -102,6 +106,10 @@ pub fn build(
         or mailbox.has_key(result.to, mailbox.key(reader.address))
         or mailbox.has_key(result.cc, mailbox.key(reader.address))
     }
+  }
+
+  claim if succeeds {
+    recipients.is_contained(original, own, kind, result.to, result.cc, result.bcc)
   }
 
   // Every kind of reply stays in its thread.

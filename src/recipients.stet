@@ -27,29 +27,28 @@ pub fn select(original: Message, own: [Mailbox], kind: Kind) -> Recipients {
     }
   }
 
+  claim if succeeds {
+    is_contained(original, own, kind, result.to, result.cc, result.bcc)
+  }
+
   own_keys = keys(own)
   wanted = candidates(original, own_keys, kind)
 
   // A list's own robot may have to write to the list.
-  var seen = if kind == :list { Set<Text>() } else { copy own_keys }
-  to = unseen(wanted.to, edit seen)
-  cc = unseen(wanted.cc, edit seen)
-  prove every reader in wanted.cc {
-    own_keys.has(key(reader.address))
-      or has_key(to, key(reader.address))
-      or has_key(cc, key(reader.address))
+  left_out = if kind == :list { Set<Text>() } else { copy own_keys }
+  Recipients { to, cc, bcc } = once_each(wanted, left_out)
+  prove every reader in to { shows(original, key(reader.address)) }
+  prove every reader in cc { shows(original, key(reader.address)) }
+  prove if kind == :list { not left_out.has(key(wanted.to[0].address)) and to.size > 0 }
+  prove if cc.size > 0 {
+    has_key(wanted.cc, key(cc[0].address)) and wanted.cc.size > 0
   }
 
-  bcc = unseen(wanted.bcc, edit seen)
-
-  // Each list leaves out what the earlier ones have seen. Saying so keeps the proof short.
-  prove every each in cc { not has_key(to, key(each.address)) }
-  prove every each in bcc {
-    not has_key(to, key(each.address)) and not has_key(cc, key(each.address))
+  prove if bcc.size > 0 {
+    has_key(wanted.bcc, key(bcc[0].address)) and wanted.bcc.size > 0
   }
 
-  proof mailbox.no_repeats_when_joined(to, cc)
-  proof mailbox.no_repeats_when_joined(to + cc, bcc)
+  prove is_contained(original, own, kind, to, cc, bcc)
 
   if not to.is_empty() { return Recipients { to, cc, bcc } }
   if not cc.is_empty() or not bcc.is_empty() { return Recipients { to: cc, bcc } }
@@ -73,6 +72,16 @@ fn candidates(original: Message, own_keys: Set<Text>, kind: Kind) -> Recipients 
     every reader in original.to + original.cc { result.cc.has(reader) }
   }
 
+  claim if succeeds and kind != :all { result.cc.size == 0 and result.bcc.size == 0 }
+  claim if succeeds and kind == :list { result.to.size == 1 and is_list(original, result.to[0]) }
+  claim if succeeds and kind == :author {
+    every reader in result.to { not is_list(original, reader) }
+  }
+
+  claim if succeeds and result.bcc.size > 0 {
+    any author in original.from { own_keys.has(key(author.address)) }
+  }
+
   is_own_message = original.from.any(author => author.is_among(own_keys))
   match kind {
     :author => Recipients { to: correspondents(original, own_keys, is_own_message) }
@@ -85,6 +94,7 @@ fn candidates(original: Message, own_keys: Set<Text>, kind: Kind) -> Recipients 
 // themselves in Reply-To or From, and a private answer would then be published.
 fn correspondents(original: Message, own_keys: Set<Text>, is_own_message: Bool) -> List<Mailbox> {
   claim every reader in result { shows(original, key(reader.address)) }
+  claim every reader in result { not is_list(original, reader) }
 
   left_out = own_keys.union(keys(original.mailing_list()))
 
@@ -120,6 +130,48 @@ fn without(mailboxes: [Mailbox], left_out: Set<Text>) -> List<Mailbox> {
   mailboxes.filter(each => not each.is_among(left_out))
 }
 
+// Keeps each address in its first place, in the order To, Cc, Bcc, unless it's to be left out.
+fn once_each(wanted: Recipients, left_out: Set<Text>) -> Recipients {
+  claim if succeeds { has_no_repeats(result.to + result.cc + result.bcc) }
+  claim if succeeds {
+    are_safe(result.to) and are_safe(result.cc) and are_safe(result.bcc)
+  }
+
+  claim if succeeds {
+    are_from(result.to, wanted.to)
+      and are_from(result.cc, wanted.cc)
+      and are_from(result.bcc, wanted.bcc)
+  }
+
+  claim if succeeds {
+    every reader in wanted.to { left_out.has(key(reader.address)) or result.to.size > 0 }
+  }
+
+  claim if succeeds {
+    every reader in wanted.cc {
+      left_out.has(key(reader.address))
+        or has_key(result.to, key(reader.address))
+        or has_key(result.cc, key(reader.address))
+    }
+  }
+
+  var seen = copy left_out
+  to = unseen(wanted.to, edit seen)
+  prove every k: Text {
+    if has_key(to, k) { seen.has(k) }
+  }
+
+  cc = unseen(wanted.cc, edit seen)
+  proof mailbox.no_repeats_when_joined(to, cc)
+  prove every k: Text {
+    if has_key(to + cc, k) { seen.has(k) }
+  }
+
+  bcc = unseen(wanted.bcc, edit seen)
+  proof mailbox.no_repeats_when_joined(to + cc, bcc)
+  Recipients { to, cc, bcc }
+}
+
 // Returns the first mailbox for each address that isn't in `seen`, and adds those addresses to it.
 fn unseen(mailboxes: [Mailbox], edit seen: Set<Text>) -> List<Mailbox> {
   claim if succeeds { has_no_repeats(result) and are_safe(result) }
@@ -145,4 +197,32 @@ fn unseen(mailboxes: [Mailbox], edit seen: Set<Text>) -> List<Mailbox> {
   }
 
   kept
+}
+
+// Whether a reply stays among those it's meant for. A private one has no copies, and doesn't reach
+// the list unless we are the list. One to the list goes nowhere else. Only the author of a message
+// writes to its blind copies.
+pub spec fn is_contained(
+  original: Message,
+  own: [Mailbox],
+  kind: Kind,
+  to: [Mailbox],
+  cc: [Mailbox],
+  bcc: [Mailbox],
+) -> Bool {
+  match kind {
+    :author => cc.size == 0 and bcc.size == 0 and every reader in to {
+      has_key(own, key(reader.address)) or not is_list(original, reader)
+    }
+    :list => cc.size == 0 and bcc.size == 0 and every reader in to { is_list(original, reader) }
+    :all => bcc.size == 0 or any author in original.from { has_key(own, key(author.address)) }
+  }
+}
+
+spec fn are_from(kept: [Mailbox], wanted: [Mailbox]) -> Bool {
+  every each in kept { has_key(wanted, key(each.address)) }
+}
+
+spec fn is_list(original: Message, reader: Mailbox) -> Bool {
+  original.list_post is some(list) and key(list.address) == key(reader.address)
 }

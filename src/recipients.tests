@@ -129,3 +129,72 @@ test "nobody is listed twice, exposed or dropped" (entries: List<(Header, Named)
     }
   }
 }
+
+// README.md's table and NOTES.md's rules, on names. It returns none if there can be no reply.
+fn modeled(entries: [(Header, Named)], kind: Kind) -> List<List<Person>>? {
+  list = named_in(entries, :list_post).last_items(1).map(person => person)
+  if kind == :list {
+    return if list.is_empty() { none } else { [list, [], []] }
+  }
+
+  (from, to) = (named_in(entries, :from), named_in(entries, :to))
+  reply_to = named_in(entries, :reply_to)
+  is_ours = from.has(:me)
+  sources: List<List<Person>> = if is_ours { [to, reply_to, from] } else { [reply_to, from] }
+  others = sources.map(source => source.filter(person => person != :me and not list.has(person)))
+
+  var wanted: List<List<Person>> = [
+    others.first_where(source => not source.is_empty()) else [],
+    [],
+    [],
+  ]
+  if kind == :all {
+    followup_to = named_in(entries, :followup_to)
+    if followup_to.any(person => person != :me) {
+      wanted[0] = followup_to
+    } else {
+      wanted[1] = to + named_in(entries, :cc) + (reply_to + from).filter(person => list.has(person))
+    }
+
+    if is_ours { wanted[2] = named_in(entries, :bcc) }
+  }
+
+  var seen = Set.of([Person.me])
+  for edit header in wanted { header.retain(person => seen.add(person)) }
+  if wanted[0].is_empty() { wanted.swap(0, 1) }
+  if seen.size > 1 { return wanted }
+  if is_ours and to.has(:me) { [[:me], [], []] } else { none }
+}
+
+fn named_in(entries: [(Header, Named)], header: Header) -> List<Person> {
+  entries.filter_map(((at, named)) => if at == header { named.person } else { none })
+}
+
+fn expect_modeled(entries: [(Header, Named)], kind: Kind) {
+  expected = modeled(entries, kind)
+  chosen = select(message_of(entries), people("me"), kind) catch _ {
+    expect expected is none
+    return
+  }
+
+  expect [chosen.to, chosen.cc, chosen.bcc].map(header => names(header).lower_ascii())
+    == expected?.map(header => header.map(person => person.name).join(" "))
+}
+
+test "the recipients match a model" (entries: List<(Header, Named)>, kind: Kind) {
+  expect_modeled(entries, kind)
+}
+
+// Generated messages are crowded, so most of the rules for a missing header are only met here.
+test "every message that names three people matches the model" {
+  pairs = Header.all.flat_map(
+    header => Person.all.map(person => (header, Named { person, is_shouted: false }))
+  )
+  for first, a in pairs {
+    for second, b in pairs[first..] {
+      for c in pairs[first + second..] {
+        for kind in [Kind.author, :all, :list] { expect_modeled([a, b, c], kind) }
+      }
+    }
+  }
+}

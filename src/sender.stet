@@ -16,6 +16,9 @@ pub fn select(original: Message, own: [Mailbox], kind: Kind, may_reveal_self: Bo
     (kind == :author or may_reveal_self) and every each in own { is_hidden(original, each.address) }
   }
 
+  // If all that the message has of us is a blind copy, only its author gets an answer unasked.
+  claim if succeeds and kind != :author and not may_reveal_self { not is_unseen(original, own) }
+
   usual = own.first() else fail Problem.no_own_address
   if first_shown(original, own) is some(known) { return known.checked() }
 
@@ -41,4 +44,10 @@ fn first_shown(original: Message, own: [Mailbox]) -> Mailbox? {
   shown_key = key(shown.address)
   prove has_key(visible, shown_key) and has_key(own, shown_key)
   own.first_where(each => key(each.address) == shown_key)
+}
+
+// Whether Bcc has one of our addresses, and no other header has any.
+pub spec fn is_unseen(original: Message, own: [Mailbox]) -> Bool {
+  (any each in own { has_key(original.bcc, key(each.address)) })
+    and every each in own { not shows(original, key(each.address)) }
 }

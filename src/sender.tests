@@ -24,7 +24,11 @@ test "our first address is used if the message names none of them" {
 
 test "a blind copy can only be answered to its author, unless the caller says otherwise" {
   original = Message { from: people("ann"), to: people("bob"), bcc: people("ME") }
-  expect address(original, each("me", "me alias"), each(:all, :list)) fails :would_reveal_self
+  expect address(
+    original,
+    each("me", "me alias", "alias me"),
+    each(:all, :list),
+  ) fails :would_reveal_self
   expect address(original, "me", :author) == "me@x.test"
   expect address(original, "me", :all, may_reveal_self: true) == "me@x.test"
 }
