@@ -259,3 +259,27 @@ test "a large crowd and a long thread are handled in full" {
   expect reply.cc.size == 25_000
   expect reply.references.size == 20 and reply.references[0] == "0@x.test"
 }
+
+test "long headers are written in full" {
+  cc = numbered("cc", 500)
+  ids = List.filled_by(500, at => "<{at}@y.test>")
+  topic = "plans ".repeat(500).trim_end()
+  original = Message { ..question, cc, references: ids, subject: topic }
+  reply = build(original, [me], :all, [], Options { max_references: 400 })
+  mail = header_lines(reply).join("\r\n") + "\r\n\r\n"
+
+  expect listed_in(mail, "Cc") == cc
+  expect header_lines(reply)[3..] == [
+    "Subject: Re: {topic}",
+    "In-Reply-To: <2@x.test>",
+    "References: <0@y.test> {ids[102..].join(" ")} <2@x.test>",
+  ]
+}
+
+test "a long phrase is quoted to its end, in lines as wide as the caller allows" {
+  words = List.filled_by(60, at => "word{at.zero_pad(2)}")
+  answers = [Answer { quote: :phrase(words[10..50].join(" ")) }]
+  options = Options { attribution: "", width: 141 }
+  reply = build(Message { from: [ann], body: words.join(" ") }, [me], :author, answers, options)
+  expect reply.body == "[...]\n> {words[10..30].join(" ")}\n> {words[30..50].join(" ")}\n[...]\n"
+}

@@ -69,6 +69,12 @@ test "an address that's incomplete, or could be read as more than one, is refuse
   expect Mailbox { address }.checked() fails Problem.invalid_address(address)
 }
 
+test "an address can't hold a character that some programs take for a line's end" {
+  gap = each("\n", "\r", "\u{b}", "\u{c}", "\u{1c}", "\u{85}", "\u{a0}", "\u{2028}", "\u{2029}")
+  address = each("a{gap}b@x.test", "\"a{gap}b\"@x.test", "ann@x{gap}y.test")
+  expect Mailbox { address }.checked() fails Problem.invalid_address(address)
+}
+
 test "an address that a mail library would decode into another is refused" {
   address = each(
     "ann@=?utf-8?q?x=0D=0ABcc=3A_spy=40y.test?=",

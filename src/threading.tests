@@ -8,6 +8,11 @@ test "a lone In-Reply-To stands in for missing references" {
   expect extend("c@x", ["a@x", "b@x"], [], 20).references == ["c@x"]
 }
 
+test "an ID keeps its exact spelling" {
+  expect extend("<C+1=@X.Test>", [], ["<c+1=@x.test>"], 20).references
+    == ["c+1=@x.test", "C+1=@X.Test"]
+}
+
 test "a message with no ID passes on its references" {
   expect extend(each("", " ", "<>"), [], ["a@x"], 20)
     == Thread { in_reply_to: none, references: ["a@x"] }
@@ -33,7 +38,15 @@ test "a thread keeps its root however many replies it gets" {
 }
 
 test "an ID that would break its header is refused" {
-  id = each("a@x>\r\nBcc: <spy@y", "<a@x> <b@x>", "a b@x", "a\u{2028}b@x", "a\u{0}@x")
+  id = each(
+    "a@x>\r\nBcc: <spy@y",
+    "<a@x> <b@x>",
+    "a b@x",
+    "a\u{2028}b@x",
+    "a\u{2029}b@x",
+    "a\u{85}b@x",
+    "a\u{0}@x",
+  )
   expect extend(id, [], [], 20) fails Problem.invalid_message_id(id)
   expect extend("c@x", [], [id], 20) fails Problem.invalid_message_id(id)
 }
