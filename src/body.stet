@@ -65,10 +65,7 @@ pub fn excerpts(original: [Passage], answers: [Answer]) -> List<Excerpt> {
   }
 
   var excerpts = chosen(original, answers)
-  spec unsorted = excerpts
   excerpts.sort_by(excerpt => excerpt.end)
-  prove every spot: Spot { covers(excerpts, spot) == covers(unsorted, spot) }
-  prove is_permutation(placings(excerpts), placings(unsorted))
   divide(edit excerpts)
   excerpts
 }
@@ -100,21 +97,13 @@ fn divide(edit excerpts: List<Excerpt>) {
   claim every spot: Spot { covers(excerpts, spot) == covers(old excerpts, spot) }
 
   for at in reverse 1..excerpts.size {
-    invariant excerpts.size == (old excerpts).size
-    invariant every i in 0..excerpts.size {
-      excerpts[i].end == (old excerpts)[i].end and excerpts[i].answer == (old excerpts)[i].answer
-    }
-
     invariant every i in max(at, 1)..excerpts.size { excerpts[i - 1].end <= excerpts[i].start }
+
+    // What one excerpt gives up, the one before it takes over.
     invariant every spot: Spot { covers(excerpts, spot) == covers(old excerpts, spot) }
 
-    spec before = excerpts
     if excerpts[at].start < excerpts[at - 1].start { excerpts[at - 1].start = excerpts[at].start }
     if excerpts[at].start < excerpts[at - 1].end { excerpts[at].start = excerpts[at - 1].end }
-    prove every spot: Spot { covers(excerpts, spot) == covers(before, spot) } by {
-      prove (holds(excerpts[at - 1], spot) or holds(excerpts[at], spot))
-        == (holds(before[at - 1], spot) or holds(before[at], spot))
-    }
   }
 }
 
@@ -187,8 +176,6 @@ fn own_words(text: Str) -> List<Block> {
 fn own_line(line: Str) -> Block {
   claim result.depth == 0 and credits.of_text(0, result.text) == credits.of_text(0, line)
 
-  proof credits.trimmed(0, line)
-
   // Mail clients only recognize a signature if this line keeps its space.
   if line == "-- " { return Block { depth: 0, text: line, is_preformatted: true } }
   text = line.trim_end()
@@ -203,10 +190,8 @@ spec fn are_in_order(excerpts: [Excerpt]) -> Bool {
 }
 
 spec fn covers(excerpts: [Excerpt], spot: Spot) -> Bool {
-  any excerpt in excerpts { holds(excerpt, spot) }
+  any excerpt in excerpts { excerpt.start <= spot and spot < excerpt.end }
 }
-
-spec fn holds(excerpt: Excerpt, spot: Spot) -> Bool { excerpt.start <= spot and spot < excerpt.end }
 
 // Each answer, and the spot that it follows.
 spec fn placings(excerpts: [Excerpt]) -> [(Spot, Text)] {
@@ -223,8 +208,6 @@ proof fn blank_ends_dropped(lines: [Text], from: Int, to: Int, blocks: [Block]) 
   claim credits_in(blocks) == intended.at_depth_0(lines)
 
   prove lines == lines[..from] + lines[from..to] + lines[to..]
-  prove intended.at_depth_0(lines[..from]).size == 0
-  prove intended.at_depth_0(lines[to..]).size == 0
 
   flat_map_same(
     blocks,
@@ -232,5 +215,4 @@ proof fn blank_ends_dropped(lines: [Text], from: Int, to: Int, blocks: [Block]) 
     lines[from..to],
     line => credits.of_text(0, line),
   )
-  prove credits_in(blocks) == intended.at_depth_0(lines[from..to])
 }

@@ -68,10 +68,7 @@ pub proof fn quotations_are_faithful(original: [Passage], start: Spot, end: Spot
   claim quoted(original, Spot { passage: 0 }, Spot { passage: original.size }) == said
 
   all_deepened(original)
-  in_original(original, start)
   in_original(original, end)
-  credits.no_ink(0, [])
-  prove up_to(original, Spot { passage: 0 }).size == 0
 }
 
 // Nor is anyone credited with the replier's words.
@@ -102,10 +99,6 @@ proof fn in_original(original: [Passage], spot: Spot) {
     cut = min(spot.offset, passage.text.size)
     credits.joined(passage.depth + 1, passage.text.bytes[..cut], passage.text.bytes[cut..])
     prove original == original[..spot.passage] + [passage] + original[spot.passage + 1..]
-    prove one_deeper(original)
-      == up_to(original, spot)
-        + credits.of_text(passage.depth + 1, passage.text.bytes[cut..])
-        + one_deeper(original[spot.passage + 1..])
   }
 }
 
@@ -120,15 +113,4 @@ pub proof fn advanced(original: [Passage], at: Spot, stop: Size) {
   claim if stop == passage.text.size {
     up_to(original, Spot { passage: at.passage + 1 }) == up_to(original, at) + more
   }
-
-  credits.joined(
-    passage.depth + 1,
-    passage.text.bytes[..at.offset],
-    passage.text.bytes[at.offset..stop],
-  )
-  prove passage.text.bytes[..at.offset] + passage.text.bytes[at.offset..stop]
-    == passage.text.bytes[..stop]
-  prove every depth: Int { credits.of_text(depth, []).size == 0 }
-  prove one_deeper(original[..at.passage + 1])
-    == one_deeper(original[..at.passage]) + credits.of_text(passage.depth + 1, passage.text)
 }

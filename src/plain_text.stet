@@ -6,9 +6,7 @@ import ./inert
 pub fn one_line(text: Str) -> Text {
   claim inert.is_one_line(result)
 
-  words = without_controls(text).words().list()
-  proof inert.words_joined(words)
-  words.join(" ")
+  without_controls(text).words().list().join(" ")
 }
 
 // Returns the text on one line, with no encoded word (RFC 2047) that could decode to a line break.

@@ -37,18 +37,7 @@ pub fn select(original: Message, own: [Mailbox], kind: Kind) -> Recipients {
   // A list's own robot may have to write to the list.
   left_out = if kind == :list { Set<Text>() } else { copy own_keys }
   Recipients { to, cc, bcc } = once_each(wanted, left_out)
-  prove every reader in to { shows(original, key(reader.address)) }
-  prove every reader in cc { shows(original, key(reader.address)) }
   prove if kind == :list { not left_out.has(key(wanted.to[0].address)) and to.size > 0 }
-  prove if cc.size > 0 {
-    has_key(wanted.cc, key(cc[0].address)) and wanted.cc.size > 0
-  }
-
-  prove if bcc.size > 0 {
-    has_key(wanted.bcc, key(bcc[0].address)) and wanted.bcc.size > 0
-  }
-
-  prove is_contained(original, own, kind, to, cc, bcc)
 
   if not to.is_empty() { return Recipients { to, cc, bcc } }
   if not cc.is_empty() or not bcc.is_empty() { return Recipients { to: cc, bcc } }
