@@ -8,6 +8,9 @@
   to all or to the list would tell everyone about the blind copy, so it's refused unless the caller
   sets `may_reveal_self`. We only know of a blind copy if the message still has its Bcc header.
 - **Which kinds of reply are there?** We offer three: to the author, to all, and to the mailing list.
+- **May a subject be changed to keep it safe?** We put a space in any `=?`, even in a harmless subject
+  such as "x=?". Encoding it would keep the text, but Python's mail library undoes that, and sends
+  the encoded word on for the next reader to decode.
 
 ## Rules that must always hold
 1. Nobody is listed twice among the recipients, however their address is spelled.
@@ -17,7 +20,7 @@
 4. What I chose is quoted once and in order, my answer comes after it, and whatever was left out is
    marked.
 5. My reply stays in its thread: a shortened chain of references keeps its first and latest messages.
-6. Nothing in the message that I answer can add a header to my reply.
+6. Nothing in the message that I answer can add a header to my reply, even once it's decoded again.
 
 ## Other rules
 Recipients
@@ -35,11 +38,6 @@ Threading and subjects
   first place, but a message that refers to itself is listed last.
 - The reply prefixes of other languages are tidied too. A leading `[tag]` is kept once, after `Re:`.
   `Fwd:` and all that follows it are kept.
-
-Headers
-- No header holds `=?`, since a mail library may take it for the start of an encoded word, and decode
-  that to a line break or another address. In a subject or a name it becomes `= ?`. An address or an
-  ID that has it is refused.
 
 Bodies
 - Only `>` at the start of a line is a quote mark. Text below "Original Message", and a signature,
