@@ -28,7 +28,6 @@ pub fn lay_out(original: [Passage], answers: [Answer], frame: Frame) -> List<Blo
   is_quoting = not answers.is_empty() and not original.is_empty()
   if is_quoting { blocks += own_words(frame.attribution) }
 
-  // The mark is our own remark, so it's never put behind the author's quote marks.
   parts = excerpts(original, answers)
   spec above = credits_in(blocks)
   for at, excerpt in parts {
@@ -36,18 +35,28 @@ pub fn lay_out(original: [Passage], answers: [Answer], frame: Frame) -> List<Blo
     invariant credits_in(blocks)
       == above + intended.dialogue(original, parts[..at], frame.omission_mark)
 
+    // The mark is our own remark, so it's never put behind the author's quote marks.
     if excerpt.start > reached { blocks += own_words(frame.omission_mark) }
     add_quotation(edit blocks, original, excerpt.start, excerpt.end)
     add_section(edit blocks, excerpt.answer)
     reached = excerpt.end
   }
 
+  // These steps keep the proof short.
+  prove parts[..parts.size] == parts and reached == intended.reached(parts)
+  prove credits_in(blocks) == above + intended.dialogue(original, parts, frame.omission_mark)
+
   if is_quoting and reached.passage < original.size { blocks += own_words(frame.omission_mark) }
   add_section(edit blocks, frame.closing)
+  drop_final_blank(edit blocks)
+  blocks
+}
+
+fn drop_final_blank(edit blocks: List<Block>) {
+  claim credits_in(blocks) == credits_in(old blocks)
 
   prove every depth: Size { credits.of_text(depth, []).size == 0 }
   if blocks.last() is some(last) and last.text.is_empty() { _ = blocks.pop() }
-  blocks
 }
 
 // Puts the answers in the original's order, and divides what they quote so that nothing is
