@@ -71,6 +71,13 @@ test "a hidden recipient has to agree before a reply to all reveals them" {
   expect build(question, [auditor], :all, [], Options { may_reveal_self: true }).from == auditor
 }
 
+test "a hidden recipient has to agree before Reply-To reveals them" {
+  original = Message { ..question, reply_to: each([bob], [ann, bob]) }
+  expect build(original, [auditor], :author, []) fails :would_reveal_self
+  expect build(original, [auditor], :author, [], Options { may_reveal_self: true }).to
+    == original.reply_to
+}
+
 test "an answer to something that wasn't said is refused" {
   answers = [Answer { quote: :phrase("refund") }]
   expect build(question, [me], :author, answers) fails :phrase_not_found("refund")
