@@ -95,8 +95,11 @@ pub fn build(
     any each in own { each.address == result.from.address }
   }
 
-  claim if succeeds and sender.is_unseen(original, own) {
-    kind == :author or options.may_reveal_self
+  // Unless we agree, nobody hears from a blind copy but the author who sent it.
+  claim if succeeds and sender.is_unseen(original, own) and not options.may_reveal_self {
+    kind == :author and every reader in result.to + result.cc + result.bcc {
+      mailbox.has_key(original.from, mailbox.key(reader.address))
+    }
   }
 
   // A reply to all leaves out no visible reader but us, unless the author asked for that.
