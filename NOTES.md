@@ -5,8 +5,9 @@
   has already seen it. Otherwise nobody could answer an author who sent themselves a blind copy.
 - **What if the hidden recipient is the one who replies?** A reply needs a From. We use another of
   the caller's addresses if one isn't hidden, and the hidden one only if there's no other. A reply
-  to all or to the list would tell everyone about the blind copy, so it's refused unless the caller
-  sets `may_reveal_self`. We only know of a blind copy if the message still has its Bcc header.
+  to all, to the list, or to a Reply-To that isn't in From would tell others about the blind copy, so
+  it's refused unless the caller sets `may_reveal_self`.
+  We only know of a blind copy if the message still has its Bcc header.
 - **Which kinds of reply are there?** We offer three: to the author, to all, and to the mailing list.
 - **May a subject be changed to keep it safe?** We put a space in any `=?`, even in a harmless subject
   such as "x=?". Encoding it would keep the text, but Python's mail library undoes that, and sends

@@ -41,7 +41,7 @@ pub data Options {
   omission_mark: OmissionMark = "[...]",
   width: Width = 72,
   max_references: MaxReferences = 20,
-  may_reveal_self: Bool = false,  // Allows a reply to all or to the list from a blind copy.
+  may_reveal_self: Bool = false,  // Lets a reply from a blind copy go to more than its author.
 }
 
 // The IDs have no angle brackets, and each of the body's lines ends with a line feed. The fields
@@ -139,8 +139,8 @@ pub fn build(
       })
   }
 
-  from = sender.select(original, own, kind, options.may_reveal_self)
   readers = recipients.select(original, own, kind)
+  from = sender.select(original, own, kind, readers.to, options.may_reveal_self)
   thread = threading.extend(
     original.message_id, original.in_reply_to, original.references, options.max_references,
   )

@@ -78,6 +78,11 @@ test "a hidden recipient has to agree before Reply-To reveals them" {
     == original.reply_to
 }
 
+test "a hidden recipient may answer a Reply-To that only names the author" {
+  original = Message { ..question, reply_to: [Mailbox { address: "ANN@x.test" }] }
+  expect build(original, [auditor], :author, []).to == original.reply_to
+}
+
 test "an answer to something that wasn't said is refused" {
   answers = [Answer { quote: :phrase("refund") }]
   expect build(question, [me], :author, answers) fails :phrase_not_found("refund")

@@ -6,7 +6,13 @@ import ./problem { Problem }
 import ./recipients { Kind }
 
 // Prefers the address that the other side already knows. The name is always the caller's own.
-pub fn select(original: Message, own: [Mailbox], kind: Kind, may_reveal_self: Bool) -> Mailbox {
+pub fn select(
+  original: Message,
+  own: [Mailbox],
+  kind: Kind,
+  to: [Mailbox],
+  may_reveal_self: Bool,
+) -> Mailbox {
   claim if succeeds { mailbox.is_safe(result) }
   claim if succeeds {
     any each in own { each.address == result.address }
@@ -17,7 +23,9 @@ pub fn select(original: Message, own: [Mailbox], kind: Kind, may_reveal_self: Bo
   }
 
   // If all that the message has of us is a blind copy, only its author gets an answer unasked.
-  claim if succeeds and kind != :author and not may_reveal_self { not is_unseen(original, own) }
+  claim if succeeds and is_unseen(original, own) and not may_reveal_self {
+    kind == :author and every reader in to { has_key(original.from, key(reader.address)) }
+  }
 
   usual = own.first() else fail Problem.no_own_address
   if first_shown(original, own) is some(known) { return known.checked() }
@@ -25,7 +33,9 @@ pub fn select(original: Message, own: [Mailbox], kind: Kind, may_reveal_self: Bo
   // The author knows about a blind copy, but anyone else would learn of it from our reply.
   blind_keys = keys(original.bcc)
   is_blind_copy = own.any(each => each.is_among(blind_keys))
-  if is_blind_copy and kind != :author and not may_reveal_self { fail Problem.would_reveal_self }
+  author_keys = keys(original.from)
+  is_private = kind == :author and to.all(reader => reader.is_among(author_keys))
+  if is_blind_copy and not is_private and not may_reveal_self { fail Problem.would_reveal_self }
 
   (own.first_where(each => not each.is_among(blind_keys)) else usual).checked()
 }

@@ -1,14 +1,14 @@
 import ./people { people }
 
 fn address(original: Message, own: Str, kind: Kind, may_reveal_self: Bool = false) -> Text {
-  select(original, people(own), kind, may_reveal_self).address
+  select(original, people(own), kind, original.from, may_reveal_self).address
 }
 
 test "a reply comes from the address that was written to, under our own name" {
   own = [Mailbox { address: "me@x.test" }, Mailbox { name: "Sales", address: "sales@x.test" }]
   to = Mailbox { name: "Those crooks", address: "SALES@x.test" }
-  expect select(Message { from: people("ann"), to: [to], cc: people("me") }, own, :all, false)
-    == own[1]
+  original = Message { from: people("ann"), to: [to], cc: people("me") }
+  expect select(original, own, :all, original.from, false) == own[1]
 }
 
 test "a follow-up comes from the address that wrote the message" {
