@@ -33,6 +33,24 @@ test "a list that hides the author can't be answered in private" {
   expect reply(original, :all) == "dev"
 }
 
+test "a list that hides the author doesn't make the message ours, even if it's our list" {
+  original = Message { from: people("alias"), to: people("alias"), list_post: people("alias")[0] }
+  expect reply(original, :author) fails :no_recipients
+  expect reply(original, each(:all, :list)) == "alias"
+}
+
+test "an author behind our own list is answered, and not another reader" {
+  original = Message {
+    from: people("alias"),
+    reply_to: people("ann"),
+    to: people("alias bob"),
+    list_post: people("alias")[0],
+  }
+
+  expect reply(original, :author) == "ann"
+  expect reply(original, :all) == "ann | bob"
+}
+
 test "Mail-Followup-To says who is in a reply to all" {
   original = Message { from: people("ann"), to: people("dev bob"), followup_to: people("dev me") }
   expect reply(original, :all) == "dev"
