@@ -188,9 +188,9 @@ fn unseen(mailboxes: [Mailbox], edit seen: Set<Text>) -> List<Mailbox> {
   kept
 }
 
-// Whether a reply stays among those it's meant for. A private one has no copies, and doesn't reach
-// the list unless we are the list. One to the list goes nowhere else. Only the author of a message
-// writes to its blind copies.
+// Whether a reply stays among those it's meant for. A private one has no copies, and only reaches
+// the other side of the conversation. One to the list goes nowhere else. Only the author of a
+// message writes to its blind copies.
 pub spec fn is_contained(
   original: Message,
   own: [Mailbox],
@@ -201,10 +201,24 @@ pub spec fn is_contained(
 ) -> Bool {
   match kind {
     :author => cc.size == 0 and bcc.size == 0 and every reader in to {
-      has_key(own, key(reader.address)) or not is_list(original, reader)
+      is_correspondent(original, is_ours(original, own), key(reader.address))
     }
     :list => cc.size == 0 and bcc.size == 0 and every reader in to { is_list(original, reader) }
-    :all => bcc.size == 0 or any author in original.from { has_key(own, key(author.address)) }
+    :all => bcc.size == 0 or is_ours(original, own)
+  }
+}
+
+// Whether a private reply may go to the address with this key.
+spec fn is_correspondent(original: Message, is_own_message: Bool, wanted: Text) -> Bool {
+  if original.list_post is some(list) and key(list.address) == wanted { return false }
+  has_key(original.from, wanted)
+    or has_key(original.reply_to, wanted)
+    or (is_own_message and has_key(original.to, wanted))
+}
+
+spec fn is_ours(original: Message, own: [Mailbox]) -> Bool {
+  any author in original.from {
+    has_key(own, key(author.address)) and not is_list(original, author)
   }
 }
 
