@@ -30,6 +30,7 @@ Recipients
   different, and so are the Turkish `İ` and `ı` from `i`.
 - A repeated address keeps its first spelling and name, and its first place in the order To, Cc, Bcc.
 - Reply-To takes the author's place even in a reply to all. It's ignored if it only names the caller.
+- A message is the caller's own if From has one of their addresses, other than the list in `list_post`.
 - The caller's own message with nobody else in To is answered to its Reply-To, as a web form needs.
 - If nobody is left for To, Cc moves up. Bcc never does.
 - The caller is a recipient only of a reply to a note to themselves, or if they are the list.

@@ -32,7 +32,7 @@ pub fn select(original: Message, own: [Mailbox], kind: Kind) -> Recipients {
   }
 
   own_keys = keys(own)
-  wanted = candidates(original, own_keys, kind)
+  wanted = candidates(original, own, kind)
 
   // A list's own robot may have to write to the list.
   left_out = if kind == :list { Set<Text>() } else { copy own_keys }
@@ -41,18 +41,25 @@ pub fn select(original: Message, own: [Mailbox], kind: Kind) -> Recipients {
 
   if not to.is_empty() { return Recipients { to, cc, bcc } }
   if not cc.is_empty() or not bcc.is_empty() { return Recipients { to: cc, bcc } }
+  Recipients { to: [oneself(original, own_keys, kind)] }
+}
 
-  // With nobody else to write to, a note to oneself is answered to oneself.
-  own_author = original.from.first_where(author => author.is_among(own_keys))
-  if own_author is some(author) and original.to.any(reader => reader.is_among(own_keys)) {
-    return Recipients { to: [author.checked()] }
+// With nobody else to write to, a note to oneself is answered to oneself.
+fn oneself(original: Message, own_keys: Set<Text>, kind: Kind) -> Mailbox {
+  claim if succeeds {
+    mailbox.is_safe(result) and has_key(original.from, key(result.address))
   }
 
-  fail Problem.no_recipients
+  claim if succeeds and kind == :author { not is_list(original, result) }
+
+  if not original.to.any(reader => reader.is_among(own_keys)) { fail Problem.no_recipients }
+  senders = if kind == :author { authors(original) } else { copy original.from }
+  sender = senders.first_where(each => each.is_among(own_keys)) else fail Problem.no_recipients
+  sender.checked()
 }
 
 // Returns who the reply is meant for, which may still include repeats and ourselves.
-fn candidates(original: Message, own_keys: Set<Text>, kind: Kind) -> Recipients {
+fn candidates(original: Message, own: [Mailbox], kind: Kind) -> Recipients {
   claim if succeeds {
     every reader in result.to + result.cc { shows(original, key(reader.address)) }
   }
@@ -63,15 +70,16 @@ fn candidates(original: Message, own_keys: Set<Text>, kind: Kind) -> Recipients 
 
   claim if succeeds and kind != :all { result.cc.size == 0 and result.bcc.size == 0 }
   claim if succeeds and kind == :list { result.to.size == 1 and is_list(original, result.to[0]) }
+  claim if succeeds and result.bcc.size > 0 { is_ours(original, own) }
   claim if succeeds and kind == :author {
-    every reader in result.to { not is_list(original, reader) }
+    every reader in result.to {
+      is_correspondent(original, is_ours(original, own), key(reader.address))
+    }
   }
 
-  claim if succeeds and result.bcc.size > 0 {
-    any author in original.from { own_keys.has(key(author.address)) }
-  }
-
-  is_own_message = original.from.any(author => author.is_among(own_keys))
+  own_keys = keys(own)
+  is_own_message = authors(original).any(author => author.is_among(own_keys))
+  prove is_own_message == is_ours(original, own)
   match kind {
     :author => Recipients { to: correspondents(original, own_keys, is_own_message) }
     :all => everyone(original, own_keys, is_own_message)
@@ -79,11 +87,18 @@ fn candidates(original: Message, own_keys: Set<Text>, kind: Kind) -> Recipients 
   }
 }
 
+// A list that put itself in From didn't write the message, even if its address is one of ours.
+fn authors(original: Message) -> List<Mailbox> {
+  without(original.from, keys(original.mailing_list()))
+}
+
 // Returns the other side of the conversation. It's never the mailing list, since some lists put
 // themselves in Reply-To or From, and a private answer would then be published.
 fn correspondents(original: Message, own_keys: Set<Text>, is_own_message: Bool) -> List<Mailbox> {
   claim every reader in result { shows(original, key(reader.address)) }
-  claim every reader in result { not is_list(original, reader) }
+  claim every reader in result {
+    is_correspondent(original, is_own_message, key(reader.address))
+  }
 
   left_out = own_keys.union(keys(original.mailing_list()))
 
@@ -210,6 +225,7 @@ pub spec fn is_contained(
 
 // Whether a private reply may go to the address with this key.
 spec fn is_correspondent(original: Message, is_own_message: Bool, wanted: Text) -> Bool {
+  opaque
   if original.list_post is some(list) and key(list.address) == wanted { return false }
   has_key(original.from, wanted)
     or has_key(original.reply_to, wanted)
@@ -217,6 +233,7 @@ spec fn is_correspondent(original: Message, is_own_message: Bool, wanted: Text) 
 }
 
 spec fn is_ours(original: Message, own: [Mailbox]) -> Bool {
+  opaque
   any author in original.from {
     has_key(own, key(author.address)) and not is_list(original, author)
   }

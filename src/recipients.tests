@@ -157,8 +157,8 @@ fn modeled(entries: [(Header, Named)], kind: Kind) -> List<List<Person>>? {
 
   (from, to) = (named_in(entries, :from), named_in(entries, :to))
   reply_to = named_in(entries, :reply_to)
-  is_ours = from.has(:me)
-  sources: List<List<Person>> = if is_ours { [to, reply_to, from] } else { [reply_to, from] }
+  is_by_us = from.has(:me) and not list.has(:me)
+  sources: List<List<Person>> = if is_by_us { [to, reply_to, from] } else { [reply_to, from] }
   others = sources.map(source => source.filter(person => person != :me and not list.has(person)))
 
   var wanted: List<List<Person>> = [
@@ -174,14 +174,15 @@ fn modeled(entries: [(Header, Named)], kind: Kind) -> List<List<Person>>? {
       wanted[1] = to + named_in(entries, :cc) + (reply_to + from).filter(person => list.has(person))
     }
 
-    if is_ours { wanted[2] = named_in(entries, :bcc) }
+    if is_by_us { wanted[2] = named_in(entries, :bcc) }
   }
 
   var seen = Set.of([Person.me])
   for edit header in wanted { header.retain(person => seen.add(person)) }
   if wanted[0].is_empty() { wanted.swap(0, 1) }
   if seen.size > 1 { return wanted }
-  if is_ours and to.has(:me) { [[:me], [], []] } else { none }
+  if kind == :author and list.has(:me) { return none }
+  if from.has(:me) and to.has(:me) { [[:me], [], []] } else { none }
 }
 
 fn named_in(entries: [(Header, Named)], header: Header) -> List<Person> {
