@@ -81,6 +81,7 @@ pub fn build(
   answers: [Answer],
   options: Options = Options {},
 ) -> Reply fails Problem {
+  claim if succeeds { result.to.size + result.bcc.size > 0 }
   claim if succeeds { mailbox.has_no_repeats(result.to + result.cc + result.bcc) }
   claim if succeeds {
     every reader in result.to + result.cc { not message.is_hidden(original, reader.address) }

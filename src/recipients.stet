@@ -9,6 +9,7 @@ pub type Kind = author | all | list
 pub data Recipients { to: List<Mailbox>, cc: List<Mailbox> = [], bcc: List<Mailbox> = [] }
 
 pub fn select(original: Message, own: [Mailbox], kind: Kind) -> Recipients {
+  claim if succeeds { result.to.size + result.bcc.size > 0 }
   claim if succeeds { has_no_repeats(result.to + result.cc + result.bcc) }
   claim if succeeds {
     are_safe(result.to) and are_safe(result.cc) and are_safe(result.bcc)
@@ -70,7 +71,10 @@ fn candidates(original: Message, own: [Mailbox], kind: Kind) -> Recipients {
 
   claim if succeeds and kind != :all { result.cc.size == 0 and result.bcc.size == 0 }
   claim if succeeds and kind == :list { result.to.size == 1 and is_list(original, result.to[0]) }
-  claim if succeeds and result.bcc.size > 0 { is_ours(original, own) }
+  claim if succeeds and result.bcc.size > 0 {
+    is_ours(original, own) and result.bcc == original.bcc
+  }
+
   claim if succeeds and kind == :author {
     every reader in result.to {
       is_correspondent(original, is_ours(original, own), key(reader.address))
@@ -219,7 +223,7 @@ pub spec fn is_contained(
       is_correspondent(original, is_ours(original, own), key(reader.address))
     }
     :list => cc.size == 0 and bcc.size == 0 and every reader in to { is_list(original, reader) }
-    :all => bcc.size == 0 or is_ours(original, own)
+    :all => bcc.size == 0 or (is_ours(original, own) and are_from(bcc, original.bcc))
   }
 }
 
