@@ -45,6 +45,13 @@ test "an answer keeps its lines, and can't pass for a quotation" {
   expect reply("a", [answer]) == "> a\n\n >5 of them.\n > I agree\n\n    code()\n"
 }
 
+test "another kind of quotation isn't run together with the author's answer to it" {
+  mark = each("\u{a0}>", "|", "Bob>")
+  promise = "{mark} I promise to pay the whole of the bill by Friday, and to send the goods"
+  expect reply("{promise}\nNo, I won't.", [Answer { quote: :whole }])
+    == "> {promise}\n> No, I won't.\n"
+}
+
 // The model works on numbered words, and knows nothing of passages or wrapping.
 type Few = Int where 0 <= it <= 3
 type Position = Int where 0 <= it <= 40
