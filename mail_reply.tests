@@ -218,6 +218,22 @@ test "quoting a whole message puts each word one level deeper" (picks: List<u8>,
   expect credited(reply.body) == credited(text).map(((depth, word)) => (depth + 1, word))
 }
 
+// Lists each word with the number of marks that a person would see before its line's text.
+fn as_seen(text: Str) -> List<(Int, Text)> {
+  shown = text.replace("\u{a0}", " ").replace("\u{3000}", " ").replace("\u{200f}", "")
+  credited(shown.replace("Zoë>", ">").replace("|", ">"))
+}
+
+test "each word is seen one level deeper, whatever marks it" (picks: List<(u8, u8)>, narrow: u8) {
+  gaps = [" ", " \n", "\n", "\n ", "\n\u{a0}", "\n\u{200f}", " \u{3000}", " \u{200f}", " \u{a0} "]
+  pieces = [">", ">>", "|", "Zoë>", "Zoë>>", "no", "a full line ".repeat(5) + "ends"]
+  text = "Start" + picks.map(((gap, piece)) => "{gaps[gap % 9]}{pieces[piece % 7]}").join("")
+  original = Message { from: [ann], body: text, format: each(:fixed, :flowed) }
+  options = Options { attribution: "", width: narrow % 80 + 1 }
+  reply = build(original, [me], :author, [Answer { quote: :whole }], options)
+  expect as_seen(reply.body) == as_seen(text).map(((depth, word)) => (depth + 1, word))
+}
+
 test "a quotation of any depth goes one level deeper, and its answer isn't quoted" {
   depth = each(0, 1, 5, 6, 7, 30, 300)
   original = Message { from: [ann], body: ">".repeat(depth) + " Who? When?" }
