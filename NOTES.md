@@ -42,18 +42,19 @@ Threading and subjects
   `Fwd:` and all that follows it are kept.
 
 Bodies
-- Only `>` at the start of a line is a quote mark. Text below "Original Message", and a signature,
-  count as the author's own words.
+- Only `>` at the start of a line adds to a passage's depth. Text below "Original Message", and a
+  signature, count as the author's own words.
+- A line may still look quoted, if the first thing that shows is `>`, `|`, or letters and a `>`, as in
+  `Bob>`. It's quoted whole, and isn't joined or wrapped. Wrapping never makes such a line.
 - LF, CR LF and CR end a line. Other control characters apart from tab, and Unicode's line and
   paragraph separators, become spaces. A run of blank lines in a quotation becomes one.
 - In fixed text, a line runs on if the next word would have taken it past 65 columns and its text is
   at most 80 wide, unless the next line is a list item, a label such as "Sent:", a rule, or indented
   differently.
 - A line that has a tab or three spaces between words, or is indented by four and isn't a list item,
-  is taken for code or a table. It's quoted whole and isn't wrapped. Nor is text that begins with `>`.
-- Wrapping never moves a `>` to the start of a line. Text that already begins with one, such as a
-  line of an answer, gets a space before it, as in RFC 3676. A client that takes an indented `>` for a
-  quote mark will still show that line as quoted.
+  is taken for code or a table. It's quoted whole and isn't wrapped.
+- Text that begins with `>`, such as a line of an answer, gets a space before it, as in RFC 3676. A
+  client that takes an indented `>` for a quote mark will still show that line as quoted.
 - Lines only break at spaces, so a link, or text in a script without spaces, may pass the width. So
   may a line whose marks and indent take up over half of it.
 - A phrase is widened to whole words. It's matched with its case, and without quote marks.

@@ -271,6 +271,7 @@ test "any body can be answered at any phrase in it" (
 test "large and hostile messages are answered in full" {
   text = each(
     "> > This line is so long that the next word would not have fitted onto\n".repeat(20_000),
+    "word" + " \u{a0}".repeat(200_000) + " >",
     ">".repeat(200_000) + " word".repeat(200_000),
     " " + "\u{200b}".repeat(300_000) + "\n {"word".repeat(18)}".repeat(20_000),
   )

@@ -71,7 +71,11 @@ fn continuation(open: Passage, before: Str, line: Line, format: Format) -> Text?
   proof credits.trimmed(line.depth, line.text)
   if line.depth != open.depth { return none }
   above = quote_marks.read(before, format).text
-  if shape.may_be_quotation(above) or shape.may_be_quotation(line.text) { return none }
+  if shape.may_be_quotation(above) or line.text.trim_start().starts_with(">") { return none }
+
+  // The rest of a word, such as the "html>" that ends a link, isn't a mark.
+  splits_word = format == :flowed_delsp and above.trim_end().size == above.size - 1
+  if shape.may_be_quotation(line.text) and not splits_word { return none }
 
   if format == :fixed {
     is_wrapped = was_full(before, above, line.text) and may_continue(open, line.text)
@@ -80,7 +84,6 @@ fn continuation(open: Passage, before: Str, line: Line, format: Format) -> Text?
 
   // A flowed line goes on if it ends with a space, unless it's the one above a signature.
   if not above.ends_with(" ") or above == "-- " or line.text == "-- " { return none }
-  splits_word = format == :flowed_delsp and above.trim_end().size == above.size - 1
   (if splits_word { "" } else { " " }) + line.text.trim_end()
 }
 

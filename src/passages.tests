@@ -51,6 +51,12 @@ test "a flowed line that looks quoted stands alone" {
   expect outline("> Bob: \n> > yes \n> no", :flowed) == ["1 Bob:", "1 > yes", "1 no"]
 }
 
+test "a word that was split is joined, even if its end looks like a mark" {
+  end = each("html>", "|b>")
+  expect outline("<http://x.test/a. \n {end}", :flowed_delsp) == ["0 <http://x.test/a.{end}"]
+  expect outline("> Bob: \n> > yes", :flowed_delsp) == ["1 Bob:", "1 > yes"]
+}
+
 test "every kind of line ending is understood" {
   end = each("\n", "\r\n", "\r")
   expect outline("\u{feff}> a{end}b{end}") == ["1 a", "0 b"]

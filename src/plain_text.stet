@@ -1,5 +1,6 @@
 // Removes the characters that could start a line where we didn't mean one to start.
 
+import unicode
 import ./inert
 
 // Returns the text on one line, with single spaces between its words.
@@ -28,6 +29,11 @@ pub fn may_be_encoded(text: Str) -> Bool {
   }
 
   text.contains("=?")
+}
+
+// Skips spaces of any kind, and characters that don't show, such as a direction mark.
+pub fn from_first_visible(text: Str) -> Str {
+  unicode.split_prefix_where(text, c => c.is_space() or unicode.is_default_ignorable(c)).1
 }
 
 // Splits the text at LF, CR LF and CR.

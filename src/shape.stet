@@ -1,5 +1,8 @@
 // Recognizes the lines whose layout means something: list items, code and tables.
 
+import unicode
+import ./plain_text { from_first_visible }
+
 // In bytes, as in "100.". A year at the end of a sentence is too long to be taken for a bullet.
 const longest_bullet = 4
 
@@ -18,9 +21,13 @@ pub fn margin_width(text: Str) -> Int { text[..margin(text)].char_count() }
 
 pub fn is_list_item(text: Str) -> Bool { margin(text) > indent(text) }
 
-// Some readers take an indented ">" for a quote mark and some don't. A line that begins with one
-// is never joined or broken, so that its words keep their depth for both kinds.
-pub fn may_be_quotation(text: Str) -> Bool { text.trim_start().starts_with(">") }
+// Some readers take an indented ">", a "|" or "Bob>" for a quote mark and some don't. A line that
+// begins with one is never joined or broken, so that its words keep their depth for both kinds.
+pub fn may_be_quotation(text: Str) -> Bool {
+  shown = from_first_visible(text)
+  (_, after_name) = unicode.split_prefix_where(shown, c => unicode.is_letter(c))
+  shown.starts_with("|") or after_name.starts_with(">")
+}
 
 // Returns true for a line that was laid out by hand, which wrapping would spoil.
 pub fn is_preformatted(text: Str) -> Bool {
@@ -30,12 +37,21 @@ pub fn is_preformatted(text: Str) -> Bool {
     or (indent(text) >= 4 and not is_list_item(text))
 }
 
-// Returns 0, and the start of each later word that may begin a line. A word that starts with ">"
-// may not, since it would look like a quote mark, so it stays with the word before it.
+// Returns 0, and the start of each later word that may begin a line. A word that would look like a
+// quote mark may not, so it stays with the last visible word before it.
 pub fn break_points(text: Str) -> List<Size> {
-  var points: List<Size> = [0]
+  var points: List<Size> = [0], settled: Size = 1
   for at in margin(text) + 1..text.size {
-    if text[at - 1] == ' ' and text[at] is not ' ' | '\t' | '>' { points.push(at) }
+    if text[at - 1] != ' ' or text[at] == ' ' { continue }
+
+    word = text[at..].cut(' ').0
+    if may_be_quotation(word) {
+      points.truncate(settled)
+    } else if text[at] != '\t' {
+      points.push(at)
+    }
+
+    if not from_first_visible(word).is_empty() { settled = points.size }
   }
 
   points

@@ -20,6 +20,10 @@ test "nor does one that only has something invisible before it" {
   expect wrapped(1, "elephants {gap}> five", 10) == "> elephants {gap}>\n> five\n"
 }
 
+test "a run of invisible words is still wrapped" {
+  expect wrapped(0, "ab \u{a0} \u{a0} c", 2) == "ab\n\u{a0}\n\u{a0}\nc\n"
+}
+
 test "a long link stays in one piece" {
   expect wrapped(1, "see https://x.test/long now", 10) == "> see\n> https://x.test/long\n> now\n"
 }
