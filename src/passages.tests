@@ -66,3 +66,7 @@ test "a character that some viewers break at can't move words out of their quota
   expect outline("> a{each("\u{b}", "\u{c}", "\u{85}", "\u{2028}", "\u{2029}", "\u{1b}")}b")
     == ["1 a b"]
 }
+
+test "a control character at the end of a flowed line doesn't make it run on" {
+  expect outline("not\u{85}\nable", each(:flowed_delsp, :flowed)) == ["0 not", "0 able"]
+}
