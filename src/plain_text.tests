@@ -14,6 +14,17 @@ test "control characters and line separators become spaces, and no other charact
   }
 }
 
+// In flowed text, that space says that the line goes on.
+test "a line ends with a space only if it was written with one" {
+  for code in 0..0x3100 {
+    c = Char.of(u32(code)) else continue
+    if c is '\n' | '\r' { continue }
+    for written in ["a{c}", "a {c}", "a{c} "] {
+      expect lines("{written}\nb")[0].ends_with(" ") == written.ends_with(" ")
+    }
+  }
+}
+
 fn range_of(from: Int, to: Int) -> List<Int> { List.filled_by(to - from, at => from + at) }
 
 table Ending | text: Str {
