@@ -38,8 +38,12 @@ pub fn from_first_visible(text: Str) -> Str {
 
 // Splits the text at LF, CR LF and CR.
 pub fn lines(text: Str) -> List<Text> {
-  plain = without_controls(text.replace("\r\n", "\n").replace("\r", "\n"))
-  plain.lines().map(line => copy line)
+  text.replace("\r\n", "\n").replace("\r", "\n").lines().map(line => {
+    // In flowed text, a space at the end would join the line to the next.
+    var plain = without_controls(line)
+    if not line.ends_with(" ") { plain.truncate(plain.trim_end_chars(" ").size) }
+    plain
+  })
 }
 
 // Puts a space in place of each control character or line separator, apart from tabs and line
