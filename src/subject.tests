@@ -19,6 +19,10 @@ test "what only looks like a prefix is kept" {
   expect for_reply(topic) == "Re: {topic}"
 }
 
+expect for_reply("Re 10:30 meeting") == "Re: Re 10:30 meeting"
+expect for_reply("Re: AW139: rotor") == "Re: AW139: rotor"
+expect for_reply("RES (2027): Budget") == "Re: RES (2027): Budget"
+
 test "a line break can't start another header" {
   gap = each("\r\n", "\r", "\n\t", "\u{85}", "\u{2028}", "\u{0}")
   expect for_reply("Plans{gap}Bcc: spy@x") == "Re: Plans Bcc: spy@x"
