@@ -23,6 +23,17 @@ expect for_reply("Re 10:30 meeting") == "Re: Re 10:30 meeting"
 expect for_reply("Re: AW139: rotor") == "Re: AW139: rotor"
 expect for_reply("RES (2027): Budget") == "Re: RES (2027): Budget"
 
+test "nothing but a counter is removed from between a reply word and its colon" {
+  parts = ["", " ", "2", "2027", "[", "]", "(", ")", "^", "*"]
+  for pick in 0..10_000 {
+    between = [1, 10, 100, 1000].map(place => parts[pick / place % 10]).join("")
+    counters = ["", "[2]", "[22]", "(2)", "(22)", "^2", "^22", "^222", "*2", "*22", "*222"]
+    subject = plain_text.one_line("Re{between}: Plans")
+    expect for_reply(subject)
+      == if counters.has(between.trim()) { "Re: Plans" } else { "Re: {subject}" }
+  }
+}
+
 test "a line break can't start another header" {
   gap = each("\r\n", "\r", "\n\t", "\u{85}", "\u{2028}", "\u{0}")
   expect for_reply("Plans{gap}Bcc: spy@x") == "Re: Plans Bcc: spy@x"
