@@ -40,6 +40,8 @@ Threading and subjects
   first place, but a message that refers to itself is listed last.
 - The reply prefixes of other languages are tidied too. A leading `[tag]` is kept once, after `Re:`.
   `Fwd:` and all that follows it are kept.
+- A prefix may have a counter of up to three digits, as in `Re[2]:`, `Re(2):`, `Re^2:` or `Re*2:`. With
+  any other number, as in `AW139:`, it's part of the subject.
 
 Bodies
 - Only `>` at the start of a line adds to a passage's depth. Text below "Original Message", and a

@@ -11,7 +11,11 @@ const reply_words: List<Text> = [
   "回复", "回覆", "答复", "返信", "회신",
 ]
 
-const counter_bytes = ascii_set("0123456789[]()^* ")
+// What stands before and after the number of replies, as in "Re[2]:" and "Re^2:".
+const counter_marks: List<(Text, Text)> = [("[", "]"), ("(", ")"), ("^", ""), ("*", "")]
+
+// In digits. A longer number is likelier to be a year or a ticket's.
+const longest_counter = 3
 
 pub fn for_reply(original: Str) -> Text {
   claim inert.is_inert(result)
@@ -43,8 +47,20 @@ pub fn for_reply(original: Str) -> Text {
 fn after_prefix(subject: Str) -> Str? {
   (word, after_word) = unicode.split_prefix_where(subject, c => unicode.is_letter(c))
   if not reply_words.has(unicode.lower(word)) { return none }
-  at_colon = after_word.trim_start_chars(counter_bytes)
+  at_colon = without_counter(after_word.trim_start()).trim_start()
   at_colon.strip_prefix(":") else at_colon.strip_prefix("：")
+}
+
+fn without_counter(text: Str) -> Str {
+  for (open, close) in counter_marks {
+    inside = text.strip_prefix(open) else continue
+    (digits, rest) = unicode.split_prefix_where(inside, c => c.is_digit())
+    if 1 <= digits.size <= longest_counter and rest.strip_prefix(close) is some(after) {
+      return after
+    }
+  }
+
+  text
 }
 
 // Returns the "[dev]" of "[dev] Plans". Brackets that touch the next word are part of that word.
