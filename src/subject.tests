@@ -7,6 +7,9 @@ test "any run of reply prefixes becomes one" {
   expect for_reply("{prefixes}Plans") == "Re: Plans"
 }
 
+expect for_reply("RE\u{a0}: Re: RE\u{a0}: Plans") == "Re: Plans"
+expect for_reply("回复：\u{3000}回复：Plans") == "Re: Plans"
+
 test "a list's tag is kept once" {
   expect for_reply("[dev] Re: [dev] RE: Plans") == "Re: [dev] Plans"
   expect for_reply("[dev]Re: Plans") == "Re: [dev] Plans"
