@@ -10,6 +10,22 @@ test "any run of reply prefixes becomes one" {
 expect for_reply("RE\u{a0}: Re: RE\u{a0}: Plans") == "Re: Plans"
 expect for_reply("回复：\u{3000}回复：Plans") == "Re: Plans"
 
+test "no kind of space or invisible character hides a prefix" {
+  for code in 0..0x1_0000 {
+    c = Char.of(u32(code)) else continue
+    if c.is_space() or unicode.is_default_ignorable(c) {
+      expect for_reply("{c}Re{c}:{c}[dev]{c}Re{c}[2]{c}: Plans") == "Re: [dev] Plans"
+    }
+
+    if c.is_space() {
+      expect for_reply("[dev]{c}[dev]{c}Re:{c}Plans") == "Re: [dev] Plans"
+    }
+  }
+}
+
+// A direction mark before the topic is part of it.
+expect for_reply("Re: \u{200f}Plans") == "Re: \u{200f}Plans"
+
 test "a list's tag is kept once" {
   expect for_reply("[dev] Re: [dev] RE: Plans") == "Re: [dev] Plans"
   expect for_reply("[dev]Re: Plans") == "Re: [dev] Plans"
