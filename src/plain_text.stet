@@ -31,10 +31,10 @@ pub fn may_be_encoded(text: Str) -> Bool {
   text.contains("=?")
 }
 
-// Skips spaces of any kind, and characters that don't show, such as a direction mark.
-pub fn from_first_visible(text: Str) -> Str {
-  unicode.split_prefix_where(text, c => c.is_space() or unicode.is_default_ignorable(c)).1
-}
+pub fn from_first_visible(text: Str) -> Str { unicode.split_prefix_where(text, is_invisible).1 }
+
+// Returns true for a space of any kind, or a character that doesn't show, such as a direction mark.
+pub fn is_invisible(c: Char) -> Bool { c.is_space() or unicode.is_default_ignorable(c) }
 
 // Splits the text at LF, CR LF and CR.
 pub fn lines(text: Str) -> List<Text> {

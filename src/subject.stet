@@ -2,7 +2,7 @@
 
 import unicode
 import ./inert
-import ./plain_text
+import ./plain_text { from_first_visible, is_invisible }
 
 // What mail clients write for "Re" in other languages. The Italian "R" and the Finnish "VS" are
 // left out, since the first begins ordinary subjects and the second marks a forward in Norwegian.
@@ -27,11 +27,12 @@ pub fn for_reply(original: Str) -> Text {
   loop {
     decreases rest.size
 
-    if after_prefix(rest) is some(after) {
-      rest = after.trim_start()
-    } else if leading_tag(rest) is some(tag) {
+    shown = from_first_visible(rest)
+    if after_prefix(shown) is some(after) {
+      rest = after
+    } else if leading_tag(shown) is some(tag) {
       tags.add(tag)
-      rest = rest[tag.size..].trim_start()
+      rest = shown[tag.size..]
     } else {
       break
     }
@@ -39,15 +40,17 @@ pub fn for_reply(original: Str) -> Text {
 
   var subject = "Re:"
   for tag in tags { subject.add(" {tag}") }
-  if not rest.is_empty() { subject.add(" {rest}") }
+  topic = unicode.trim(rest)
+  if not topic.is_empty() { subject.add(" {topic}") }
   plain_text.for_header(subject)
 }
 
 // Strips one prefix such as "Re:", "RE :", "Re[2]:" or "回复：".
 fn after_prefix(subject: Str) -> Str? {
-  (word, after_word) = unicode.split_prefix_where(subject, c => unicode.is_letter(c))
+  (word, after_word) =
+    unicode.split_prefix_where(subject, c => unicode.is_letter(c) and not is_invisible(c))
   if not reply_words.has(unicode.lower(word)) { return none }
-  at_colon = without_counter(after_word.trim_start()).trim_start()
+  at_colon = from_first_visible(without_counter(from_first_visible(after_word)))
   at_colon.strip_prefix(":") else at_colon.strip_prefix("：")
 }
 
@@ -68,7 +71,8 @@ fn leading_tag(subject: Str) -> Str? {
   if not subject.starts_with("[") { return none }
   end = (try subject.find(']')) + 1
   after = subject[end..]
-  if after.is_empty() or after.starts_with(" ") or after_prefix(after) is not none {
+  stands_apart = after.chars.first()?.is_space() else true
+  if stands_apart or after_prefix(from_first_visible(after)) is not none {
     subject[..end]
   } else {
     none
