@@ -178,6 +178,11 @@ fn attribution_for(from: [Mailbox], date: Str = "") -> Text {
 expect attribution_for([ann, bob]) == "Lee, Ann and bob@x.test wrote:"
 expect attribution_for([]) == "Someone wrote:"
 
+test "an author whose name wouldn't show is named by their address" {
+  blank = each(" ", "\u{1}", "\u{9f} \u{0}", "\u{a0}", "\u{200f}", "\u{3164}")
+  expect attribution_for([Mailbox { ..ann, name: blank }], blank) == "ann@x.test wrote:"
+}
+
 test "a name or a date can't add a quotation" {
   expect attribution_for([Mailbox { ..ann, name: "> Ann\n> Yes" }]) == " > Ann > Yes wrote:"
   expect attribution_for([bob], "1\n> Yes") == "On 1 > Yes, bob@x.test wrote:"
