@@ -217,8 +217,12 @@ fn write_body(original: Message, answers: [Answer], options: Options) -> Text {
 // Names the author, who may not be the one that the reply goes to.
 fn usual_attribution(original: Message) -> Text {
   names =
-    original.from.map(author => if author.name.is_blank() { author.address } else { author.name })
+    original.from.map(author => if shows_up(author.name) { author.name } else { author.address })
   authors = if names.is_empty() { "Someone" } else { names.join(" and ") }
-  when = if original.date.is_blank() { "" } else { "On {original.date}, " }
+  when = if shows_up(original.date) { "On {original.date}, " } else { "" }
   plain_text.one_line("{when}{authors} wrote:")
+}
+
+fn shows_up(text: Str) -> Bool {
+  not plain_text.one_line(text).chars.all(plain_text.is_invisible)
 }
