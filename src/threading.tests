@@ -58,3 +58,8 @@ test "an ID that a mail library would decode is refused" {
   expect extend("c@x", [], [id], 20) fails Problem.invalid_message_id(id)
   expect extend("<a=b?c==@x>", [], [], 20).references == ["a=b?c==@x"]
 }
+
+test "a bad ID doesn't matter if the reply leaves it out" {
+  expect extend("e", [], ["a", "b b", "c", "d"], 3).references == ["a", "d", "e"]
+  expect extend("e", ["a", "b b"], [], 3).references == ["e"]
+}
