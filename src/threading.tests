@@ -63,3 +63,20 @@ test "a bad ID doesn't matter if the reply leaves it out" {
   expect extend("e", [], ["a", "b b", "c", "d"], 3).references == ["a", "d", "e"]
   expect extend("e", ["a", "b b"], [], 3).references == ["e"]
 }
+
+test "a reply is refused just if it would have the bad ID" {
+  (size, limit) = (each(1..7), each(2..7))
+  at = each(0..size)
+  (parent, is_chain) = (each("", "z"), each(true, false))
+  var ids = List.filled_by(size, number => "{number}")
+  sound = extend(parent, ids, if is_chain { ids } else { [] }, limit)
+
+  ids[at] = "b b"
+  if sound.references.has("{at}") {
+    expect extend(parent, ids, if is_chain { ids } else { [] }, limit) fails :invalid_message_id(
+      "b b"
+    )
+  } else {
+    expect extend(parent, ids, if is_chain { ids } else { [] }, limit) == sound
+  }
+}
