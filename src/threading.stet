@@ -44,7 +44,13 @@ pub fn extend(
     if parents.size == 1 { ancestors = parents }
   }
 
-  Thread { in_reply_to: parent, references: shorten(chain(ancestors, parent), limit) }
+  kept = shorten(chain(ancestors, parent), limit)
+  if kept.first_where(id => not is_writable(id)) is some(bad) {
+    written = (references + in_reply_to).first_where(each => read_id(each) == bad) else message_id
+    fail Problem.invalid_message_id(written)
+  }
+
+  Thread { in_reply_to: parent, references: kept }
 }
 
 // Writes IDs as the value of a header such as References.
@@ -95,29 +101,28 @@ fn shorten(ids: [Text], limit: MaxReferences) -> List<Text> {
 }
 
 fn read_ids(written: [Text]) -> List<Text> {
-  claim if succeeds { are_safe(result) and result == ids_in(written) }
+  claim result == ids_in(written)
 
   written.filter_map(id => read_id(id))
 }
 
-// Returns none for an empty ID. One without an @ is accepted, since real mailers write those.
+// Returns none for an empty ID.
 fn read_id(written: Str) -> Text? {
-  claim if succeeds and result is some(found) { is_inert(found) }
-  claim if succeeds { result == id_in(written) }
+  claim result == id_in(written)
 
   id = written.trim().trim_prefix("<").trim_suffix(">").trim()
-  if id.is_empty() { return none }
+  if id.is_empty() { none } else { id }
+}
+
+// An ID without an @ is accepted, since real mailers write those.
+fn is_writable(id: Str) -> Bool {
+  claim if result { is_inert(id) } by { inert.without_controls(id) }
 
   // These would end the ID or its header early, and what follows would be read as another.
-  if id.has_controls() or id.chars.any(c => c.is_space() or c is '<' | '>') {
-    fail Problem.invalid_message_id(written)
-  }
+  if id.has_controls() or id.chars.any(c => c.is_space() or c is '<' | '>') { return false }
 
   // An ID can't be changed to keep it from being decoded, as a subject can.
-  if plain_text.may_be_encoded(id) { fail Problem.invalid_message_id(written) }
-
-  proof inert.without_controls(id)
-  id
+  not plain_text.may_be_encoded(id)
 }
 
 pub spec fn are_safe(ids: [Text]) -> Bool {
