@@ -12,6 +12,11 @@ test "a final sigma, a dotted I and a wide domain don't make another address" {
   expect key(each("ann@ｘ.test", "ann@x。test", "ann@Ｘ．test｡")) == "ann@x.test"
 }
 
+test "a ligature, a soft hyphen and narrow kana don't make another domain" {
+  expect key(each("ann@oﬃce.test", "ann@of\u{ad}fice.test")) == "ann@office.test"
+  expect key("ann@ｿﾆｰ.jp") == key("ann@ソニー.jp")
+}
+
 test "no character's case or normal form makes another address" {
   for code in 0x21..0x1_f000 {
     c = Char.of(u32(code)) else continue
