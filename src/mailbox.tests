@@ -34,6 +34,22 @@ test "no character's case or normal form makes another address" {
   }
 }
 
+test "no character that only differs in appearance makes another domain" {
+  for code in 0x80..0x1_f000 {
+    c = Char.of(u32(code)) else continue
+
+    // UTS 46 maps the other forms of ς to σ, and keeps the joiners.
+    plain = unicode.nfkc("{c}")
+    if plain != "{c}" {
+      expect key("ann@a{c}b.test") == key("ann@a{plain.replace("ς", "σ")}b.test")
+    }
+
+    if unicode.is_default_ignorable(c) {
+      expect (key("ann@a{c}b.test") == "ann@ab.test") == (c is not '\u{200c}' | '\u{200d}')
+    }
+  }
+}
+
 test "addresses that may be different people have different keys" {
   expect key(each("ann+shop@x.test", "a.nn@x.test", "ann@y.test", "änn@x.test"))
     != key("ann@x.test")
