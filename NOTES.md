@@ -26,8 +26,9 @@
 ## Other rules
 Recipients
 - Addresses are the same if they differ only in case, Unicode normal form, quoting of the local part,
-  or the domain's final dot, wide letters and dots, or punycode form. `ann+shop@` and `ann@` are
-  different, and so are the Turkish `İ` and `ı` from `i`.
+  or the domain's final dot, punycode form or appearance (UTS 46: wide letters, ligatures, soft
+  hyphens). `ann+shop@` and `ann@` are different, and so are the Turkish `İ` and `ı` from `i`, and two
+  ways to write an IP address in brackets.
 - A repeated address keeps its first spelling and name, and its first place in the order To, Cc, Bcc.
 - Reply-To takes the author's place even in a reply to all. It's ignored if it only names the caller.
 - A message is the caller's own if From has one of their addresses, other than the list in `list_post`.

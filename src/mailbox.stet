@@ -27,20 +27,23 @@ fn local_key(local: Str) -> Text {
   unicode.nfc(unicode.fold_simple(unicode.nfd(text)))
 }
 
-// A domain isn't folded, since ς and σ make different ones. Wide letters and dots don't.
-fn domain_key(domain: Str) -> Text {
-  if domain.is_ascii() { return domain.trim_suffix(".").lower_ascii() }
-  var narrow = ""
-  for c in domain.chars { narrow.push_char(narrowed(c)) }
-  ascii_domain(unicode.nfc(unicode.lower_simple(unicode.nfd(narrow))).trim_suffix("."))
-}
+fn domain_key(domain: Str) -> Text { ascii_domain(mapped(domain).trim_suffix(".")) }
 
-fn narrowed(c: Char) -> Char {
-  match c {
-    '。' | '｡' => '.'
-    '！'..='～' => Char(u8(Int(c) - Int('！') + Int('!')))
-    else => c
+// Returns the domain as it's looked up (UTS 46), with no differences of case or appearance.
+fn mapped(domain: Str) -> Text {
+  if domain.is_ascii() { return domain.lower_ascii() }
+  var plain = ""
+  for c in unicode.nfd(domain).chars {
+    match c {
+      'ß' | 'ς' | '\u{200c}' | '\u{200d}' => plain.push_char(c)  // These make different domains.
+      'ẞ' => plain.push_char('ß')
+      else => if not unicode.is_default_ignorable(c) {
+        plain.add(unicode.fold_full(unicode.nfkd("{c}")))
+      }
+    }
   }
+
+  unicode.nfkc(plain).replace("。", ".")
 }
 
 pub fn keys(mailboxes: [Mailbox]) -> Set<Text> {
