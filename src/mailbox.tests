@@ -107,6 +107,16 @@ test "an address that a mail library would decode into another is refused" {
   expect Mailbox { address }.checked() fails Problem.invalid_address(address)
 }
 
+test "an address that its domain's conversion to ASCII would turn into more is refused" {
+  address = each(
+    "ann@x.test，spy＠y.test",
+    "ann@＝？utf-8？q？x＝0D＝0ABcc＝3A_spy＝40y？＝",
+    "ann@=\u{200d}?utf-8?q?x=0D=0ABcc=3A_spy=40y?=",
+  )
+
+  expect Mailbox { address }.checked() fails Problem.invalid_address(address)
+}
+
 fn written(name: Str) -> Text {
   header_text(Mailbox { name, address: "ann@x.test" }.checked())
 }
