@@ -117,6 +117,21 @@ test "an address that its domain's conversion to ASCII would turn into more is r
   expect Mailbox { address }.checked() fails Problem.invalid_address(address)
 }
 
+test "a domain that has to be converted is refused just if it would then have punctuation" {
+  for code in 0x21..0x1_f200 {
+    c = Char.of(u32(code)) else continue
+    converted = unicode.nfkc("{c}").bytes.filter(b => b < 0x80)
+    if converted.is_empty() { continue }
+
+    mailbox = Mailbox { address: "ann@é{c}x.test" }
+    if converted.all(b => b.is_letter() or b.is_digit() or b is '-' | '_' | '.') {
+      expect mailbox.checked() == mailbox
+    } else {
+      expect mailbox.checked() fails Problem.invalid_address(mailbox.address)
+    }
+  }
+}
+
 fn written(name: Str) -> Text {
   header_text(Mailbox { name, address: "ann@x.test" }.checked())
 }
