@@ -29,6 +29,8 @@ Recipients
   or the domain's final dot, punycode form or appearance (UTS 46: wide letters, ligatures, soft
   hyphens). `ann+shop@` and `ann@` are different, and so are the Turkish `İ` and `ı` from `i`, and two
   ways to write an IP address in brackets.
+- A domain that isn't ASCII is refused if it would have punctuation other than `-`, `_` and `.` once
+  it's converted, as a wide comma would.
 - A repeated address keeps its first spelling and name, and its first place in the order To, Cc, Bcc.
 - Reply-To takes the author's place even in a reply to all. It's ignored if it only names the caller.
 - A message is the caller's own if From has one of their addresses, other than the list in `list_post`.

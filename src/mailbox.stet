@@ -100,6 +100,12 @@ fn is_address(address: Str) -> Bool {
     and address.chars.all(c => c == ' ' or not c.is_space())
     and (is_dotted_atoms(local) or unquoted(local) is not none)
     and (is_dotted_atoms(domain) or is_address_literal(domain))
+    and (domain.is_ascii() or converts_safely(domain))
+}
+
+// The sender will convert such a domain to ASCII, which turns a wide comma or @ into a real one.
+fn converts_safely(domain: Str) -> Bool {
+  mapped(domain).bytes.all(b => b > 0x7f or b.is_letter() or b.is_digit() or b is '-' | '_' | '.')
 }
 
 fn is_dotted_atoms(text: Str) -> Bool {
