@@ -17,6 +17,15 @@ test "a ligature, a soft hyphen and narrow kana don't make another domain" {
   expect key("ann@ｿﾆｰ.jp") == key("ann@ソニー.jp")
 }
 
+// Python's punycode codec gave these.
+test "a domain is the same as its punycode, whether or not it could be registered today" {
+  expect key("ann@ශ්\u{200d}රී.lk") == "ann@xn--10cl1a0b660p.lk"
+  expect key("ann@ᏣᎳᎩ.com") == "ann@xn--f9dt7l.com"
+  expect key("ann@i❤.ws") == "ann@xn--i-7iq.ws"
+  expect key("ann@ab--ü.de") == "ann@xn--ab---3ra.de"
+  expect key("ann@a_b.müller.de") == "ann@a_b.xn--mller-kva.de"
+}
+
 test "no character's case or normal form makes another address" {
   for code in 0x21..0x1_f000 {
     c = Char.of(u32(code)) else continue
