@@ -26,6 +26,13 @@ test "a domain is the same as its punycode, whether or not it could be registere
   expect key("ann@a_b.müller.de") == "ann@a_b.xn--mller-kva.de"
 }
 
+test "no character keeps a domain from being spelled in ASCII" {
+  for code in 0x80..0x2_0000 {
+    c = Char.of(u32(code)) else continue
+    expect key("ann@a{c}b.test").is_ascii()
+  }
+}
+
 test "no character's case or normal form makes another address" {
   for code in 0x21..0x1_f000 {
     c = Char.of(u32(code)) else continue
