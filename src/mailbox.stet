@@ -1,10 +1,10 @@
 // Compares mail addresses, and writes them in headers.
 
-import smtp
 import unicode
 import ./inert { is_inert }
 import ./plain_text
 import ./problem { Problem }
+import ./punycode
 
 // A person or a list. The name is decoded text, and the address has no angle brackets.
 pub data Mailbox { name: Text = "", address: Text }
@@ -27,11 +27,13 @@ fn local_key(local: Str) -> Text {
   unicode.nfc(unicode.fold_simple(unicode.nfd(text)))
 }
 
-fn domain_key(domain: Str) -> Text { ascii_domain(mapped(domain).trim_suffix(".")) }
+fn domain_key(domain: Str) -> Text {
+  if domain.is_ascii() { return domain.trim_suffix(".").lower_ascii() }
+  mapped(domain).trim_suffix(".").split('.').map(punycode.label).join(".")
+}
 
 // Returns the domain as it's looked up (UTS 46), with no differences of case or appearance.
 fn mapped(domain: Str) -> Text {
-  if domain.is_ascii() { return domain.lower_ascii() }
   var plain = ""
   for c in unicode.nfd(domain).chars {
     match c {
@@ -133,13 +135,6 @@ fn unquoted(local: Str) -> Text? {
   }
 
   if is_escaped { none } else { text }
-}
-
-// Spells müller.de as xn--mller-kva.de. The library only converts a domain as part of an address.
-fn ascii_domain(domain: Str) -> Text {
-  if domain.is_ascii() { return domain }
-  address = smtp.Address.parse_international("x@{domain}") else return domain
-  address.with_ascii_domain().as_str().trim_prefix("x@")
 }
 
 pub spec fn is_safe(mailbox: Mailbox) -> Bool {
