@@ -4,14 +4,25 @@
 - **Is an address hidden if Bcc and a visible header both name it?** We say no, since every reader
   has already seen it. Otherwise nobody could answer an author who sent themselves a blind copy.
 - **What if the hidden recipient is the one who replies?** A reply needs a From. We use another of
-  the caller's addresses if one isn't hidden, and the hidden one only if there's no other. A reply
-  to all, to the list, or to a Reply-To that isn't in From would tell others about the blind copy, so
-  it's refused unless the caller sets `may_reveal_self`.
-  We only know of a blind copy if the message still has its Bcc header.
+  the caller's addresses if one isn't hidden, though the author may never have seen it, and the hidden
+  one only if there's no other. A reply to all, to the list, or to a Reply-To that isn't in From would
+  tell others about the blind copy, so it's refused unless the caller sets `may_reveal_self`.
+- **Should a message that doesn't name the caller at all count as a blind copy?** Most blind copies
+  arrive without their Bcc header, and a reply to all then reveals the caller unasked. We allow it,
+  since mail to an alias or a forwarded address looks the same, and would need `may_reveal_self` too.
+- **Can From be trusted to say that a message is the caller's own?** We trust it. So a forged message
+  with a Bcc header gets a blind copy of a reply to all, which shows in `reply.bcc` and not in the
+  headers. And if a web form writes from the caller to a colleague, the reply goes to the colleague and
+  not to the customer in Reply-To. The alternative is for the caller to say which messages they wrote.
 - **Which kinds of reply are there?** We offer three: to the author, to all, and to the mailing list.
 - **May a subject be changed to keep it safe?** We put a space in any `=?`, even in a harmless subject
   such as "x=?". Encoding it would keep the text, but Python's mail library undoes that, and sends
   the encoded word on for the next reader to decode.
+- **Should a long name be left out of a header?** We keep it, correctly quoted. Python 3.11.7 drops the
+  quotes from a name that doesn't fit on a line, and an address inside it then reads as a recipient.
+  Leaving out such names would prevent that, but would lose them for every other mail library too.
+- **Should a line of an answer that begins with `>` be refused?** We put a space before it, as RFC 3676
+  does. A client that takes an indented `>` for a quote mark still shows it as the other side's words.
 
 ## Rules that must always hold
 1. Nobody is listed twice among the recipients, however their address is spelled.
@@ -58,11 +69,12 @@ Bodies
   differently.
 - A line that has a tab or three spaces between words, or is indented by four and isn't a list item,
   is taken for code or a table. It's quoted whole and isn't wrapped.
-- Text that begins with `>`, such as a line of an answer, gets a space before it, as in RFC 3676. A
-  client that takes an indented `>` for a quote mark will still show that line as quoted.
+- Text that begins with `>` gets a space before it, so that it isn't read as one more mark.
 - Lines only break at spaces, so a link, or text in a script without spaces, may pass the width. So
   may a line whose marks and indent take up over half of it.
-- A phrase is widened to whole words. It's matched with its case, and without quote marks.
+- A phrase is matched with its case and without quote marks, even inside a word, and is then widened to
+  whole words. So "Order 7" is ambiguous beside "Order 71". A line break in fixed text counts as a
+  space, even in a script that has none.
 - Omission marks are unquoted, and also mark what's left out at the start and the end. With no
   answers, nothing is quoted or marked. Answers that end at the same place keep the caller's order.
 - The caller's own lines are wrapped but never joined.
