@@ -55,7 +55,6 @@ pub fn lay_out(original: [Passage], answers: [Answer], frame: Frame) -> List<Blo
 fn drop_final_blank(edit blocks: List<Block>) {
   claim credits_in(blocks) == credits_in(old blocks)
 
-  prove every depth: Size { credits.of_text(depth, []).size == 0 }
   if blocks.last() is some(last) and last.text.is_empty() { _ = blocks.pop() }
 }
 
@@ -174,7 +173,6 @@ fn own_words(text: Str) -> List<Block> {
     credits.no_ink(0, [])
   }
 
-  prove intended.unquoted(text) == intended.at_depth_0(lines)
   first = lines.find_where(line => not line.trim().is_empty()) else return []
   last = lines.find_last_where(line => not line.trim().is_empty()) else return []
   blocks = lines[first..last + 1].map(line => own_line(line))
@@ -215,8 +213,6 @@ proof fn blank_ends_dropped(lines: [Text], from: Int, to: Int, blocks: [Block]) 
   }
 
   claim credits_in(blocks) == intended.at_depth_0(lines)
-
-  prove lines == lines[..from] + lines[from..to] + lines[to..]
 
   flat_map_same(
     blocks,

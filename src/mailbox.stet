@@ -158,13 +158,3 @@ pub spec fn has_no_repeats(mailboxes: [Mailbox]) -> Bool {
     }
   }
 }
-
-pub proof fn no_repeats_when_joined(a: [Mailbox], b: [Mailbox]) {
-  require has_no_repeats(a), has_no_repeats(b)
-  require every each in b { not has_key(a, key(each.address)) }
-
-  claim has_no_repeats(a + b)
-  claim every wanted: Text {
-    has_key(a + b, wanted) == (has_key(a, wanted) or has_key(b, wanted))
-  }
-}

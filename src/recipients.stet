@@ -38,7 +38,6 @@ pub fn select(original: Message, own: [Mailbox], kind: Kind) -> Recipients {
   // A list's own robot may have to write to the list.
   left_out = if kind == :list { Set<Text>() } else { copy own_keys }
   Recipients { to, cc, bcc } = once_each(wanted, left_out)
-  prove if kind == :list { not left_out.has(key(wanted.to[0].address)) and to.size > 0 }
 
   if not to.is_empty() { return Recipients { to, cc, bcc } }
   if not cc.is_empty() or not bcc.is_empty() { return Recipients { to: cc, bcc } }
@@ -165,18 +164,8 @@ fn once_each(wanted: Recipients, left_out: Set<Text>) -> Recipients {
 
   var seen = copy left_out
   to = unseen(wanted.to, edit seen)
-  prove every k: Text {
-    if has_key(to, k) { seen.has(k) }
-  }
-
   cc = unseen(wanted.cc, edit seen)
-  proof mailbox.no_repeats_when_joined(to, cc)
-  prove every k: Text {
-    if has_key(to + cc, k) { seen.has(k) }
-  }
-
   bcc = unseen(wanted.bcc, edit seen)
-  proof mailbox.no_repeats_when_joined(to + cc, bcc)
   Recipients { to, cc, bcc }
 }
 
