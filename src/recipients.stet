@@ -92,6 +92,9 @@ fn candidates(original: Message, own: [Mailbox], kind: Kind) -> Recipients {
 
 // A list that put itself in From didn't write the message, even if its address is one of ours.
 fn authors(original: Message) -> List<Mailbox> {
+  claim every author in result { original.from.has(author) and not is_list(original, author) }
+  claim every author in original.from { result.has(author) or is_list(original, author) }
+
   without(original.from, keys(original.mailing_list()))
 }
 
