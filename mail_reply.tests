@@ -83,6 +83,42 @@ test "a hidden recipient may answer a Reply-To that only names the author" {
   expect build(original, [auditor], :author, []).to == original.reply_to
 }
 
+const sales = Mailbox { address: "sales@shop.test" }
+const dev = Mailbox { address: "dev@x.test" }
+
+// Returns a reply's To, Cc and Bcc.
+fn readers(original: Message, kind: Kind, options: Options = Options {}) -> List<List<Mailbox>> {
+  reply = build(original, [me], kind, [], options)
+  [reply.to, reply.cc, reply.bcc]
+}
+
+test "a message that doesn't name us is a blind copy, even with no Bcc header" {
+  original = Message { from: [ann], to: [bob] }
+  expect readers(original, :all) fails :would_reveal_self
+  expect readers(original, :all, Options { may_reveal_self: true }) == [[ann], [bob], []]
+  expect readers(original, :author) == [[ann], [], []]
+}
+
+test "Reply-To can't reveal a blind copy that has no Bcc header" {
+  original = Message { from: [ann], to: [bob], reply_to: [bob] }
+  expect readers(original, :author) fails :would_reveal_self
+  expect readers(original, :list) fails :not_from_a_list
+}
+
+test "list mail is only a blind copy if Bcc names us" {
+  original = Message { from: [ann], to: [dev], list_post: dev }
+  expect readers(original, :all) == [[ann], [dev], []]
+  expect readers(Message { ..original, bcc: [me] }, :all) fails :would_reveal_self
+}
+
+test "mail to an alias is taken for a blind copy, until the alias is one of our addresses" {
+  original = Message { from: [ann], to: [sales], cc: [bob] }
+  expect readers(original, :all) fails :would_reveal_self
+
+  reply = build(original, [me, sales], :all, [])
+  expect reply.from == sales and reply.to == [ann] and reply.cc == [bob]
+}
+
 test "an answer to something that wasn't said is refused" {
   answers = [Answer { quote: :phrase("refund") }]
   expect build(question, [me], :author, answers) fails :phrase_not_found("refund")
