@@ -103,6 +103,14 @@ pub fn build(
     }
   }
 
+  // Nor does anyone else learn an address of ours that the message didn't show, list mail aside.
+  claim if succeeds and original.list_post is none and not options.may_reveal_self {
+    message.shows(original, mailbox.key(result.from.address))
+      or every reader in result.to + result.cc + result.bcc {
+        mailbox.has_key(original.from, mailbox.key(reader.address))
+      }
+  }
+
   // A reply to all leaves out no visible reader but us, unless the author asked for that.
   claim if succeeds and kind == :all and original.followup_to.is_empty() {
     every reader in original.to + original.cc {

@@ -22,9 +22,17 @@ pub fn select(
     (kind == :author or may_reveal_self) and every each in own { is_hidden(original, each.address) }
   }
 
-  // If all that the message has of us is a blind copy, only its author gets an answer unasked.
-  claim if succeeds and is_unseen(original, own) and not may_reveal_self {
-    kind == :author and every reader in to { has_key(original.from, key(reader.address)) }
+  claim if succeeds and not shows(original, key(result.address)) {
+    every each in own { not shows(original, key(each.address)) }
+  }
+
+  // Only the author of a blind copy gets an answer unasked, and no other reply needs asking for.
+  spec only_to_author = kind == :author
+    and every reader in to { has_key(original.from, key(reader.address)) }
+
+  claim if own.size > 0 {
+    (fails :would_reveal_self)
+      == (is_unseen(original, own) and not only_to_author and not may_reveal_self)
   }
 
   usual = own.first() else fail Problem.no_own_address
@@ -56,8 +64,9 @@ fn first_shown(original: Message, own: [Mailbox]) -> Mailbox? {
   own.first_where(each => key(each.address) == shown_key)
 }
 
-// Whether Bcc has one of our addresses, and no other header has any.
+// Whether we got a blind copy: no visible header has any of our addresses, and either Bcc has one
+// or there's no list to have brought us the message.
 pub spec fn is_unseen(original: Message, own: [Mailbox]) -> Bool {
-  (any each in own { has_key(original.bcc, key(each.address)) })
+  (original.list_post is none or any each in own { has_key(original.bcc, key(each.address)) })
     and every each in own { not shows(original, key(each.address)) }
 }
