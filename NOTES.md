@@ -7,9 +7,6 @@
   the caller's addresses if one isn't hidden, though the author may never have seen it, and the hidden
   one only if there's no other. A reply to all, to the list, or to a Reply-To that isn't in From would
   tell others about the blind copy, so it's refused unless the caller sets `may_reveal_self`.
-- **Should a message that doesn't name the caller at all count as a blind copy?** Most blind copies
-  arrive without their Bcc header, and a reply to all then reveals the caller unasked. We allow it,
-  since mail to an alias or a forwarded address looks the same, and would need `may_reveal_self` too.
 - **Can From be trusted to say that a message is the caller's own?** We trust it. So a forged message
   with a Bcc header gets a blind copy of a reply to all, which shows in `reply.bcc` and not in the
   headers. And if a web form writes from the caller to a colleague, the reply goes to the colleague and
@@ -33,6 +30,8 @@
    marked.
 5. My reply stays in its thread: a shortened chain of references keeps its first and latest messages.
 6. Nothing in the message that I answer can add a header to my reply, even once it's decoded again.
+7. If a message doesn't show any of my addresses and didn't come through a list, nobody but its author
+   hears from me unless I allow it.
 
 ## Other rules
 Recipients

@@ -207,7 +207,7 @@ test "no text in the original can add a header" (before: Text, after: Text) {
 }
 
 fn attribution_for(from: [Mailbox], date: Str = "") -> Text {
-  original = Message { from, reply_to: [bob], date, body: "a" }
+  original = Message { from, reply_to: [bob], to: [me], date, body: "a" }
   build(original, [me], :author, [Answer { quote: :whole }]).body.trim_suffix("\n> a\n")
 }
 

@@ -38,9 +38,11 @@ pub fn select(
   usual = own.first() else fail Problem.no_own_address
   if first_shown(original, own) is some(known) { return known.checked() }
 
-  // The author knows about a blind copy, but anyone else would learn of it from our reply.
+  // Most blind copies arrive with no Bcc header, so only a list explains mail that doesn't name us.
   blind_keys = keys(original.bcc)
-  is_blind_copy = own.any(each => each.is_among(blind_keys))
+  is_blind_copy = original.list_post is none or own.any(each => each.is_among(blind_keys))
+
+  // The author knows about a blind copy, but anyone else would learn of it from our reply.
   author_keys = keys(original.from)
   is_private = kind == :author and to.all(reader => reader.is_among(author_keys))
   if is_blind_copy and not is_private and not may_reveal_self { fail Problem.would_reveal_self }

@@ -18,7 +18,10 @@ test "a follow-up comes from the address that wrote the message" {
 
 test "our first address is used if the message names none of them" {
   original = Message { from: people("ann"), to: people("dev") }
-  expect address(original, "me alias", :all) == "me@x.test"
+  expect address(original, "me alias", :author) == "me@x.test"
+  expect address(original, "me alias", :all, may_reveal_self: true) == "me@x.test"
+  expect address(Message { ..original, list_post: people("dev")[0] }, "me alias", :all)
+    == "me@x.test"
   expect address(original, "", :all) fails :no_own_address
 }
 

@@ -17,6 +17,7 @@ const attacks: List<Text> = [
 
 const plain = Message {
   from: [Mailbox { address: "ann@x.test" }],
+  to: [Mailbox { address: "me@x.test" }],
   subject: "Plans",
   message_id: "2@x.test",
 }
