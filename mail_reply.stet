@@ -42,6 +42,7 @@ pub data Options {
   width: Width = 72,
   max_references: MaxReferences = 20,
   may_reveal_self: Bool = false,  // Lets a reply from a blind copy go to more than its author.
+  received: Bool = false,  // The message came in, so it isn't the caller's own, whatever From says.
 }
 
 // The IDs have no angle brackets, and each of the body's lines ends with a line feed. The fields

@@ -119,6 +119,28 @@ test "mail to an alias is taken for a blind copy, until the alias is one of our 
   expect reply.from == sales and reply.to == [ann] and reply.cc == [bob]
 }
 
+const spy = Mailbox { address: "spy@y.test" }
+const as_received = Options { received: true }
+
+test "a web form's mail to a colleague is answered to the customer, if we say that it came in" {
+  original = Message { from: [me], to: [sales], reply_to: [ann] }
+  expect readers(original, :author, as_received) == [[ann], [], []]
+  expect readers(original, :all, as_received) == [[ann], [sales], []]
+  expect readers(original, each(:author, :all)) == [[sales], [], []]
+}
+
+test "forging our address in From gets nobody a blind copy, if we say that the message came in" {
+  original = Message { from: [me], to: [ann], bcc: [spy] }
+  expect readers(original, :all, as_received) == [[ann], [], []]
+  expect readers(original, :author, as_received) fails :no_recipients
+  expect readers(original, :all) == [[ann], [], [spy]]
+}
+
+test "a note to oneself that came in is answered to oneself, with no blind copy" {
+  original = Message { from: [me], to: [me], bcc: [spy] }
+  expect readers(original, each(:author, :all), as_received) == [[me], [], []]
+}
+
 test "an answer to something that wasn't said is refused" {
   answers = [Answer { quote: :phrase("refund") }]
   expect build(question, [me], :author, answers) fails :phrase_not_found("refund")
