@@ -125,6 +125,21 @@ pub fn build(
     recipients.is_contained(original, own, kind, result.to, result.cc, result.bcc)
   }
 
+  // Whatever its From says, mail that came in can't get anyone a blind copy or a private answer
+  // that was meant for its sender.
+  claim if succeeds and options.received { result.bcc.size == 0 }
+  claim if succeeds and options.received and kind == :author {
+    every reader in result.to + result.cc {
+      mailbox.has_key(original.reply_to, mailbox.key(reader.address))
+        or mailbox.has_key(original.from, mailbox.key(reader.address))
+    }
+  }
+
+  // Nor can it keep the answer from those who asked for it.
+  claim if succeeds and options.received {
+    recipients.reaches_reply_to(original, own, kind, result.to)
+  }
+
   // Every kind of reply stays in its thread.
   spec ancestry = threading.ancestry(original.in_reply_to, original.references)
   spec history = threading.history(original.message_id, original.in_reply_to, original.references)

@@ -219,6 +219,17 @@ pub spec fn is_contained(
   }
 }
 
+// Whether To has everyone in Reply-To, apart from us and the list. That isn't asked of a reply to
+// the list, or of one to all that has a Mail-Followup-To to go by.
+pub spec fn reaches_reply_to(original: Message, own: [Mailbox], kind: Kind, to: [Mailbox]) -> Bool {
+  if kind == :list or (kind == :all and original.followup_to.size > 0) { return true }
+  every reader in original.reply_to {
+    has_key(to, key(reader.address))
+      or has_key(own, key(reader.address))
+      or is_list(original, reader)
+  }
+}
+
 // Whether a private reply may go to the address with this key.
 spec fn is_correspondent(original: Message, is_own_message: Bool, wanted: Text) -> Bool {
   opaque
