@@ -7,10 +7,6 @@
   the caller's addresses if one isn't hidden, though the author may never have seen it, and the hidden
   one only if there's no other. A reply to all, to the list, or to a Reply-To that isn't in From would
   tell others about the blind copy, so it's refused unless the caller sets `may_reveal_self`.
-- **Can From be trusted to say that a message is the caller's own?** We trust it. So a forged message
-  with a Bcc header gets a blind copy of a reply to all, which shows in `reply.bcc` and not in the
-  headers. And if a web form writes from the caller to a colleague, the reply goes to the colleague and
-  not to the customer in Reply-To. The alternative is for the caller to say which messages they wrote.
 - **Which kinds of reply are there?** We offer three: to the author, to all, and to the mailing list.
 - **May a subject be changed to keep it safe?** We put a space in any `=?`, even in a harmless subject
   such as "x=?". Encoding it would keep the text, but Python's mail library undoes that, and sends
@@ -32,6 +28,8 @@
 6. Nothing in the message that I answer can add a header to my reply, even once it's decoded again.
 7. If a message doesn't show any of my addresses and didn't come through a list, nobody but its author
    hears from me unless I allow it.
+8. A reply to a message that I say I received has no blind copies, and a private one goes only to its
+   Reply-To or From.
 
 ## Other rules
 Recipients
@@ -43,10 +41,14 @@ Recipients
   it's converted, as a wide comma would.
 - A repeated address keeps its first spelling and name, and its first place in the order To, Cc, Bcc.
 - Reply-To takes the author's place even in a reply to all. It's ignored if it only names the caller.
-- A message is the caller's own if From has one of their addresses, other than the list in `list_post`.
+- A message is the caller's own if From has one of their addresses, other than the list in `list_post`,
+  and they don't set `received`.
+- `received` only changes the recipients. One of the caller's addresses in From still counts as shown,
+  so the message isn't a blind copy, and the reply comes from that address.
 - The caller's own message with nobody else in To is answered to its Reply-To, as a web form needs.
 - If nobody is left for To, Cc moves up. Bcc never does.
-- The caller is a recipient only of a reply to a note to themselves, or if they are the list.
+- The caller is a recipient only of a reply to a note to themselves, or if they are the list. It's
+  such a note if From and To both name them, and the reply has nobody else to go to.
 
 Threading and subjects
 - If there are no References, a single In-Reply-To stands in for them. Each ID is listed once, in its

@@ -122,7 +122,7 @@ pub fn build(
   }
 
   claim if succeeds {
-    recipients.is_contained(original, own, kind, result.to, result.cc, result.bcc)
+    recipients.is_contained(original, own, kind, options.received, result.to, result.cc, result.bcc)
   }
 
   // Whatever its From says, mail that came in can't get anyone a blind copy or a private answer
@@ -164,7 +164,7 @@ pub fn build(
       })
   }
 
-  readers = recipients.select(original, own, kind)
+  readers = recipients.select(original, own, kind, options.received)
   from = sender.select(original, own, kind, readers.to, options.may_reveal_self)
   thread = threading.extend(
     original.message_id, original.in_reply_to, original.references, options.max_references,

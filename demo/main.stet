@@ -32,7 +32,7 @@ fn main() {
     Answer { quote: :phrase("Does it need its own circuit?"), text: "Yes, one of 32 amps." },
   ]
 
-  options = Options { opening: "Hello Ann,", closing: "-- \nThe help desk" }
+  options = Options { opening: "Hello Ann,", closing: "-- \nThe help desk", received: true }
   reply = mail_reply.build(question, [desk], :all, answers, options)
 
   for header in reply.headers() { Console.print("{header.name}: {header.value}") }

@@ -8,7 +8,8 @@ pub type Kind = author | all | list
 
 pub data Recipients { to: List<Mailbox>, cc: List<Mailbox> = [], bcc: List<Mailbox> = [] }
 
-pub fn select(original: Message, own: [Mailbox], kind: Kind) -> Recipients {
+// A message that was `received` isn't our own, even if From has one of our addresses.
+pub fn select(original: Message, own: [Mailbox], kind: Kind, received: Bool) -> Recipients {
   claim if succeeds { result.to.size + result.bcc.size > 0 }
   claim if succeeds { has_no_repeats(result.to + result.cc + result.bcc) }
   claim if succeeds {
@@ -29,11 +30,13 @@ pub fn select(original: Message, own: [Mailbox], kind: Kind) -> Recipients {
   }
 
   claim if succeeds {
-    is_contained(original, own, kind, result.to, result.cc, result.bcc)
+    is_contained(original, own, kind, received, result.to, result.cc, result.bcc)
   }
 
+  claim if succeeds and received { reaches_reply_to(original, own, kind, result.to) }
+
   own_keys = keys(own)
-  wanted = candidates(original, own, kind)
+  wanted = candidates(original, own, kind, received)
 
   // A list's own robot may have to write to the list.
   left_out = if kind == :list { Set<Text>() } else { copy own_keys }
@@ -59,7 +62,7 @@ fn oneself(original: Message, own_keys: Set<Text>, kind: Kind) -> Mailbox {
 }
 
 // Returns who the reply is meant for, which may still include repeats and ourselves.
-fn candidates(original: Message, own: [Mailbox], kind: Kind) -> Recipients {
+fn candidates(original: Message, own: [Mailbox], kind: Kind, received: Bool) -> Recipients {
   claim if succeeds {
     every reader in result.to + result.cc { shows(original, key(reader.address)) }
   }
@@ -71,18 +74,20 @@ fn candidates(original: Message, own: [Mailbox], kind: Kind) -> Recipients {
   claim if succeeds and kind != :all { result.cc.size == 0 and result.bcc.size == 0 }
   claim if succeeds and kind == :list { result.to.size == 1 and is_list(original, result.to[0]) }
   claim if succeeds and result.bcc.size > 0 {
-    is_ours(original, own) and result.bcc == original.bcc
+    is_ours(original, own, received) and result.bcc == original.bcc
   }
 
   claim if succeeds and kind == :author {
     every reader in result.to {
-      is_correspondent(original, is_ours(original, own), key(reader.address))
+      is_correspondent(original, is_ours(original, own, received), key(reader.address))
     }
   }
 
+  claim if succeeds and received { reaches_reply_to(original, own, kind, result.to) }
+
   own_keys = keys(own)
-  is_own_message = authors(original).any(author => author.is_among(own_keys))
-  prove is_own_message == is_ours(original, own)
+  is_own_message = not received and authors(original).any(author => author.is_among(own_keys))
+  prove is_own_message == is_ours(original, own, received)
   match kind {
     :author => Recipients { to: correspondents(original, own_keys, is_own_message) }
     :all => everyone(original, own_keys, is_own_message)
@@ -104,6 +109,12 @@ fn correspondents(original: Message, own_keys: Set<Text>, is_own_message: Bool) 
   claim every reader in result { shows(original, key(reader.address)) }
   claim every reader in result {
     is_correspondent(original, is_own_message, key(reader.address))
+  }
+
+  claim if not is_own_message {
+    every reader in original.reply_to {
+      result.has(reader) or own_keys.has(key(reader.address)) or is_list(original, reader)
+    }
   }
 
   left_out = own_keys.union(keys(original.mailing_list()))
@@ -154,7 +165,9 @@ fn once_each(wanted: Recipients, left_out: Set<Text>) -> Recipients {
   }
 
   claim if succeeds {
-    every reader in wanted.to { left_out.has(key(reader.address)) or result.to.size > 0 }
+    every reader in wanted.to {
+      left_out.has(key(reader.address)) or has_key(result.to, key(reader.address))
+    }
   }
 
   claim if succeeds {
@@ -206,16 +219,17 @@ pub spec fn is_contained(
   original: Message,
   own: [Mailbox],
   kind: Kind,
+  received: Bool,
   to: [Mailbox],
   cc: [Mailbox],
   bcc: [Mailbox],
 ) -> Bool {
   match kind {
     :author => cc.size == 0 and bcc.size == 0 and every reader in to {
-      is_correspondent(original, is_ours(original, own), key(reader.address))
+      is_correspondent(original, is_ours(original, own, received), key(reader.address))
     }
     :list => cc.size == 0 and bcc.size == 0 and every reader in to { is_list(original, reader) }
-    :all => bcc.size == 0 or (is_ours(original, own) and are_from(bcc, original.bcc))
+    :all => bcc.size == 0 or (is_ours(original, own, received) and are_from(bcc, original.bcc))
   }
 }
 
@@ -239,9 +253,9 @@ spec fn is_correspondent(original: Message, is_own_message: Bool, wanted: Text) 
     or (is_own_message and has_key(original.to, wanted))
 }
 
-spec fn is_ours(original: Message, own: [Mailbox]) -> Bool {
+spec fn is_ours(original: Message, own: [Mailbox], received: Bool) -> Bool {
   opaque
-  any author in original.from {
+  not received and any author in original.from {
     has_key(own, key(author.address)) and not is_list(original, author)
   }
 }

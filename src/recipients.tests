@@ -1,8 +1,8 @@
 import ./people { names, people }
 
 // Describes the recipients of a reply from "me", as "To | Cc | Bcc".
-fn reply(original: Message, kind: Kind) -> Text {
-  chosen = select(original, people("me alias"), kind)
+fn reply(original: Message, kind: Kind, received: Bool = false) -> Text {
+  chosen = select(original, people("me alias"), kind, received)
   "{names(chosen.to)} | {names(chosen.cc)} | {names(chosen.bcc)}".trim_end_chars(ascii_set(" |"))
 }
 
@@ -92,6 +92,13 @@ test "a note to oneself is answered to oneself" {
   expect reply(Message { from: people("me"), to: people("alias") }, each(:author, :all)) == "me"
 }
 
+test "a message that came in is answered like anybody else's, but still not to us" {
+  original = Message { from: people("me ann"), to: people("bob alias"), bcc: people("cy") }
+  expect reply(original, :author, received: true) == "ann"
+  expect reply(original, :all, received: true) == "ann | bob"
+  expect reply(Message { ..original, followup_to: people("dev") }, :all, received: true) == "dev"
+}
+
 test "a message from nobody can't be answered" {
   expect reply(Message { from: [], to: people("me") }, each(:author, :all)) fails :no_recipients
 }
@@ -127,7 +134,7 @@ fn message_of(entries: [(Header, Named)]) -> Message {
 }
 
 test "nobody is listed twice, exposed or dropped" (entries: List<(Header, Named)>, kind: Kind) {
-  chosen = select(message_of(entries), people("me"), kind) catch e {
+  chosen = select(message_of(entries), people("me"), kind, each(false, true)) catch e {
     expect e == if kind == :list { :not_from_a_list } else { :no_recipients }
     if kind == :all {
       expect entries.all(((at, named)) => at is not :to | :cc or named.person == :me)
@@ -149,7 +156,7 @@ test "nobody is listed twice, exposed or dropped" (entries: List<(Header, Named)
 }
 
 // README.md's table and NOTES.md's rules, on names. It returns none if there can be no reply.
-fn modeled(entries: [(Header, Named)], kind: Kind) -> List<List<Person>>? {
+fn modeled(entries: [(Header, Named)], kind: Kind, received: Bool) -> List<List<Person>>? {
   list = named_in(entries, :list_post).last_items(1).map(person => person)
   if kind == :list {
     return if list.is_empty() { none } else { [list, [], []] }
@@ -157,7 +164,7 @@ fn modeled(entries: [(Header, Named)], kind: Kind) -> List<List<Person>>? {
 
   (from, to) = (named_in(entries, :from), named_in(entries, :to))
   reply_to = named_in(entries, :reply_to)
-  is_by_us = from.has(:me) and not list.has(:me)
+  is_by_us = from.has(:me) and not list.has(:me) and not received
   sources: List<List<Person>> = if is_by_us { [to, reply_to, from] } else { [reply_to, from] }
   others = sources.map(source => source.filter(person => person != :me and not list.has(person)))
 
@@ -189,9 +196,9 @@ fn named_in(entries: [(Header, Named)], header: Header) -> List<Person> {
   entries.filter_map(((at, named)) => if at == header { named.person } else { none })
 }
 
-fn expect_modeled(entries: [(Header, Named)], kind: Kind) {
-  expected = modeled(entries, kind)
-  chosen = select(message_of(entries), people("me"), kind) catch _ {
+fn expect_modeled(entries: [(Header, Named)], kind: Kind, received: Bool) {
+  expected = modeled(entries, kind, received)
+  chosen = select(message_of(entries), people("me"), kind, received) catch _ {
     expect expected is none
     return
   }
@@ -201,18 +208,19 @@ fn expect_modeled(entries: [(Header, Named)], kind: Kind) {
 }
 
 test "the recipients match a model" (entries: List<(Header, Named)>, kind: Kind) {
-  expect_modeled(entries, kind)
+  expect_modeled(entries, kind, each(false, true))
 }
 
 // Generated messages are crowded, so most of the rules for a missing header are only met here.
 test "every message that names three people matches the model" {
+  received = each(false, true)
   pairs = Header.all.flat_map(
     header => Person.all.map(person => (header, Named { person, is_shouted: false }))
   )
   for first, a in pairs {
     for second, b in pairs[first..] {
       for c in pairs[first + second..] {
-        for kind in [Kind.author, :all, :list] { expect_modeled([a, b, c], kind) }
+        for kind in [Kind.author, :all, :list] { expect_modeled([a, b, c], kind, received) }
       }
     }
   }
