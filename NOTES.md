@@ -1,22 +1,5 @@
 # Notes
 
-## Open questions about the spec
-- **Is an address hidden if Bcc and a visible header both name it?** We say no, since every reader
-  has already seen it. Otherwise nobody could answer an author who sent themselves a blind copy.
-- **What if the hidden recipient is the one who replies?** A reply needs a From. We use another of
-  the caller's addresses if one isn't hidden, though the author may never have seen it, and the hidden
-  one only if there's no other. A reply to all, to the list, or to a Reply-To that isn't in From would
-  tell others about the blind copy, so it's refused unless the caller sets `may_reveal_self`.
-- **Which kinds of reply are there?** We offer three: to the author, to all, and to the mailing list.
-- **May a subject be changed to keep it safe?** We put a space in any `=?`, even in a harmless subject
-  such as "x=?". Encoding it would keep the text, but Python's mail library undoes that, and sends
-  the encoded word on for the next reader to decode.
-- **Should a long name be left out of a header?** We keep it, correctly quoted. Python 3.11.7 drops the
-  quotes from a name that doesn't fit on a line, and an address inside it then reads as a recipient.
-  Leaving out such names would prevent that, but would lose them for every other mail library too.
-- **Should a line of an answer that begins with `>` be refused?** We put a space before it, as RFC 3676
-  does. A client that takes an indented `>` for a quote mark still shows it as the other side's words.
-
 ## Rules that must always hold
 1. Nobody is listed twice among the recipients, however their address is spelled.
 2. Someone who got a blind copy never shows up in a visible header.
@@ -33,6 +16,11 @@
 
 ## Other rules
 Recipients
+- There are three kinds of reply: to the author, to all, and to the mailing list.
+- An address that a visible header names isn't hidden, even if Bcc names it too.
+- A hidden caller replies from another of their addresses if one isn't hidden, though the author may
+  never have seen it. They use the hidden one only if there's no other, which is the one exception to
+  rule 2. If Bcc names none of their addresses, they reply from the first.
 - Addresses are the same if they differ only in case, Unicode normal form, quoting of the local part,
   or the domain's final dot, punycode form or appearance (UTS 46: wide letters, ligatures, soft
   hyphens). `ann+shop@` and `ann@` are different, and so are the Turkish `İ` and `ı` from `i`, and two
@@ -50,7 +38,9 @@ Recipients
 - The caller is a recipient only of a reply to a note to themselves, or if they are the list. It's
   such a note if From and To both name them, and the reply has nobody else to go to.
 
-Threading and subjects
+Headers
+- Any `=?` in a subject gets a space, even in a harmless one such as "x=?".
+- A long name stays in its header, correctly quoted, though some mail libraries drop the quotes.
 - If there are no References, a single In-Reply-To stands in for them. Each ID is listed once, in its
   first place, but a message that refers to itself is listed last.
 - The reply prefixes of other languages are tidied too. A leading `[tag]` is kept once, after `Re:`.
@@ -70,7 +60,8 @@ Bodies
   differently.
 - A line that has a tab or three spaces between words, or is indented by four and isn't a list item,
   is taken for code or a table. It's quoted whole and isn't wrapped.
-- Text that begins with `>` gets a space before it, so that it isn't read as one more mark.
+- Text that begins with `>` gets a space before it, so that it isn't read as one more mark. So does an
+  answer's line, though a client that takes an indented `>` for a mark still shows it as quoted.
 - Lines only break at spaces, so a link, or text in a script without spaces, may pass the width. So
   may a line whose marks and indent take up over half of it.
 - A phrase is matched with its case and without quote marks, even inside a word, and is then widened to
