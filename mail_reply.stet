@@ -125,8 +125,7 @@ pub fn build(
     recipients.is_contained(original, own, kind, options.received, result.to, result.cc, result.bcc)
   }
 
-  // Whatever its From says, mail that came in can't get anyone a blind copy or a private answer
-  // that was meant for its sender.
+  // Mail that came in can't have our reply sent to its Bcc, or a private one to its other readers.
   claim if succeeds and options.received { result.bcc.size == 0 }
   claim if succeeds and options.received and kind == :author {
     every reader in result.to + result.cc {
@@ -135,7 +134,7 @@ pub fn build(
     }
   }
 
-  // Nor can it keep the answer from those who asked for it.
+  // Nor can it keep the answer from a customer in Reply-To, whatever From says.
   claim if succeeds and options.received {
     recipients.reaches_reply_to(original, own, kind, result.to)
   }
