@@ -6,13 +6,17 @@
 3. Nobody is credited with another person's words: a quoted word is exactly one level deeper than it
    was, and the new words aren't quoted at all.
 4. What I chose is quoted once and in order, my answer comes after it, and whatever was left out is
-   marked.
+   marked, a signature included.
 5. My reply stays in its thread: a shortened chain of references keeps its first and latest messages.
 6. Nothing in the message that I answer can add a header to my reply, even once it's decoded again.
 7. If a message doesn't show any of my addresses and didn't come through a list, nobody but its author
    hears from me unless I allow it.
 8. A reply to a message that I say I received has no blind copies, and a private one goes only to its
    Reply-To or From.
+9. Words in the history below a heading are never quoted at the depth of the person who passed them on,
+   and rewrapping never changes their depth.
+10. Whatever I quote comes below the introductions that the original gave it, and nothing else that I
+    didn't choose is quoted.
 
 ## Other rules
 Recipients
@@ -49,8 +53,15 @@ Headers
   any other number, as in `AW139:`, it's part of the subject.
 
 Bodies
-- Only `>` at the start of a line adds to a passage's depth. Text below "Original Message", and a
-  signature, count as the author's own words.
+- Only `>` at the start of a line, and the headings above it, add to a passage's depth.
+- "From:", "wrote:" and the like are matched with their case. An indented label or `--` doesn't count.
+- A second "From:" line in a heading is just more of that heading.
+- A heading opens a `>` quotation if it has marks, and the nearest text above it has fewer or there's
+  none. A blank line's marks never open or end a quotation, a history or a signature.
+- No line is joined on after "wrote:" or "writes:", even in a heading.
+- `marks_only` leaves signatures, and introductions that end with "wrote:" or "writes:".
+- `history_too_deep` counts only the levels that headings add. It also covers an introduction that's
+  quoted without being chosen.
 - A line may still look quoted, if the first thing that shows is `>`, `|`, or letters and a `>`, as in
   `Bob>`. It's quoted whole, and isn't joined or wrapped. Wrapping never makes such a line.
 - LF, CR LF and CR end a line. Other control characters apart from tab, and Unicode's line and
