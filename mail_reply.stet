@@ -6,6 +6,7 @@ pub module
 import ./src/body
 import ./src/choices
 import ./src/credits
+import ./src/headings
 import ./src/inert { is_inert }
 import ./src/intended
 import ./src/mailbox
@@ -67,10 +68,16 @@ pub data Header { name: Text, value: Text }
 
 // Returns the paragraphs, list items and single lines that an answer can choose by number.
 pub fn passages(original: Message) -> List<Passage> {
-  claim reading.credited(result) == plain_text.lines(original.body)
-    .flat_map(line => credits.of_line(line, original.format == :fixed, 0))
+  spec lines = plain_text.lines(original.body)
+  spec places = headings.places(lines, original.format, original.marks_only)
 
-  reading.read(original.body, original.format)
+  claim reading.credited(result) == reading.said(lines, places, original.format)
+  claim if original.marks_only {
+    reading.credited(result)
+      == lines.flat_map(line => credits.of_line(line, original.format == :fixed, 0))
+  }
+
+  reading.read(original.body, original.format, original.marks_only)
 }
 
 // Builds a reply. `own` is all of the caller's addresses, with the usual one first. Only what the

@@ -1,4 +1,5 @@
 import extra/mime
+import ./src/threads { late_order }
 
 const me = Mailbox { name: "Help Desk", address: "help@shop.test" }
 const ann = Mailbox { name: "Lee, Ann", address: "ann@x.test" }
@@ -374,4 +375,29 @@ test "a long phrase is quoted to its end, in lines as wide as the caller allows"
   options = Options { attribution: "", width: 141 }
   reply = build(Message { from: [ann], body: words.join(" ") }, [me], :author, answers, options)
   expect reply.body == "[...]\n> {words[10..30].join(" ")}\n> {words[30..50].join(" ")}\n[...]\n"
+}
+
+fn from_ann(text: Str) -> Message {
+  Message { from: [Mailbox { ..ann, name: "Ann" }], to: [me], body: text }
+}
+
+fn answered(text: Str, answers: [Answer]) -> Text {
+  build(from_ann(text), [me], :author, answers).body
+}
+
+test "headings deepen the history below them, unless the message is read by its marks only" {
+  expect passages(from_ann(late_order)).map(passage => passage.depth)
+    == [0, 0, 0, 0, 0, 0, 0, 1, 1, 1, 1, 2]
+  expect passages(Message { ..from_ann(late_order), marks_only: true })
+      .map(passage => passage.depth)
+    == List.filled(12, 0)
+}
+
+test "history is quoted with marks, and isn't deepened again when the reply is read" {
+  text = answered(late_order, [Answer { quote: :whole }])
+  expect text.contains("\n>> We promise a full refund.\n") and text.contains("\n>>> Is it late?\n")
+  expect not text.contains("[...]")
+
+  again = passages(from_ann(text)).map(passage => "{passage.depth} {passage.text}")
+  expect again.has("2 We promise a full refund.") and again.has("3 Is it late?")
 }

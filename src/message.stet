@@ -19,6 +19,8 @@ pub data Message {
   references: List<Text> = [],
   body: Text = "",
   format: Format = :fixed,
+  // Only ">" marks give the body's words their depth, and headings don't.
+  marks_only: Bool = false,
 }
 
 // Returns everyone whom the message's readers can see in its headers.

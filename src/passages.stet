@@ -2,6 +2,7 @@
 
 import unicode
 import ./credits
+import ./headings { Place }
 import ./plain_text
 import ./quote_marks { Format, Line }
 import ./shape
@@ -13,32 +14,38 @@ pub data Passage {
   text: Text,
   follows_blank: Bool = false,
   is_preformatted: Bool = false,
+  added_depth: Size = 0,  // How much of its depth comes from headings, and not from marks.
 }
 
 // Mail clients wrap fixed text somewhere between these columns.
 const narrowest_wrap = 65
 const widest_wrap = 80
 
-pub fn read(body: Str, format: Format) -> List<Passage> {
-  claim credited(result)
-    == plain_text.lines(body).flat_map(line => credits.of_line(line, format == :fixed, 0))
+pub fn read(body: Str, format: Format, marks_only: Bool = false) -> List<Passage> {
+  claim credited(result) == said(
+    plain_text.lines(body),
+    headings.places(plain_text.lines(body), format, marks_only),
+    format,
+  )
 
   lines = plain_text.lines(body)
+  places = headings.places(lines, format, marks_only)
   var passages = List<Passage>(), previous: Str? = none
   for at, written in lines {
-    invariant credited(passages)
-      == lines[..at].flat_map(line => credits.of_line(line, format == :fixed, 0))
+    invariant credited(passages) == said(lines[..at], places, format)
 
-    line = quote_marks.read(written, format)
+    place = places[at]
+    line = quote_marks.read(written, format, place.added_depth)
     proof credits.trimmed(line.depth, line.text)
     proof credits.no_ink(line.depth, [])
     spec earlier = passages
-    if line.text.trim().is_empty() {
+    if line.is_blank() {
       previous = none
       continue
     }
 
     if previous is some(before)
+        and place.part is not :rule | :from
         and edit passages.last() is some(open)
         and continuation(open, before, line, format) is some(more) {
       proof credits.joined(open.depth, open.text, more)
@@ -50,6 +57,7 @@ pub fn read(body: Str, format: Format) -> List<Passage> {
         text: line.text.trim_end(),
         follows_blank: previous is none and not passages.is_empty(),
         is_preformatted: shape.is_preformatted(line.text),
+        added_depth: place.added_depth,
       })
     }
 
@@ -95,12 +103,11 @@ fn was_full(written: Str, text: Str, next: Str) -> Bool {
 
 fn may_continue(open: Passage, text: Str) -> Bool {
   word = first_word(text)
-  is_rule = word.starts_with("--") or word.starts_with("__")
   is_label = word.ends_with(":") and word.get(0) is some('A'..='Z')
   is_aligned = shape.indent(text) == 0 or shape.indent(text) == shape.margin_width(open.text)
 
   is_aligned
-    and not (is_rule or is_label or shape.is_list_item(text))
+    and not (shape.is_rule(word) or is_label or shape.is_list_item(text))
     and not (open.is_preformatted or shape.is_preformatted(text.trim_start_chars(" ")))
 }
 
@@ -108,4 +115,11 @@ fn first_word(text: Str) -> Str { text.trim_start().cut(' ').0 }
 
 pub spec fn credited(passages: [Passage]) -> [credits.Credit] {
   passages.flat_map(passage => credits.of_text(passage.depth, passage.text))
+}
+
+// What the lines say, each as deep as its marks and its place make it.
+pub spec fn said(lines: [Text], places: [Place], format: Format) -> [credits.Credit] {
+  last = lines.last() else return []
+  said(lines[..lines.size - 1], places, format)
+    + credits.of_line(last, format == :fixed, places.get(lines.size - 1)?.added_depth else 0)
 }

@@ -1,3 +1,5 @@
+import ./threads { slashed }
+
 // Describes each passage as its depth and its text.
 fn outline(body: Str, format: Format = :fixed) -> List<Text> {
   read(body, format).map(passage => "{passage.depth} {passage.text}")
@@ -69,4 +71,38 @@ test "a character that some viewers break at can't move words out of their quota
 
 test "a control character at the end of a flowed line doesn't make it run on" {
   expect outline("not\u{85}\nable", each(:flowed_delsp, :flowed)) == ["0 not", "0 able"]
+}
+
+fn depths(body: Str) -> Text {
+  read(slashed(body), :fixed).map(each => "{each.depth}").join("")
+}
+
+const heading = "From: Carol / Sent: Sunday / Subject: Van"
+const quoted_heading = "> From: Carol / > Sent: Sunday / > Subject: Van"
+
+test "history ends at the first text with fewer marks than its heading" {
+  expect depths("> See below. / {quoted_heading} / > / > It's booked. / Thanks.") == "111120"
+  expect depths("> a / {quoted_heading} /  / > b /  / >> c / > d / e / > f") == "111123201"
+}
+
+test "a heading deepens nothing where marks already do" {
+  expect depths("{quoted_heading} / > / > It's booked. / Thanks.") == "11110"
+  expect depths("a / > / > ---- / {quoted_heading} / > / > b") == "011111"
+  expect depths("{heading} /  / > a / b") == "00010"
+}
+
+test "a heading needs a date and a subject below its From" {
+  expect depths("From: London / To: Paris / Date: 4 May /  / Can I change this?") == "0000"
+  expect depths("Date: 4 May / From: Bob / Subject: Van /  / a") == "0000"
+  expect depths("From: Bob / Date: 4 May /  / Subject: Van /  / a") == "0000"
+  expect depths("From: Bob / Subject: Van / To: Ann / Date: 4 May /  / a") == "00001"
+}
+
+test "a second From is just more of a heading" {
+  expect depths("{heading} / {heading} /  / a") == "0000001"
+}
+
+test "a heading and its From line each begin a passage in flowed text" {
+  expect outline(slashed("a  / ---  / {heading} /  / b  / c"), :flowed)
+    == ["0 a", "0 ---", "0 From: Carol", "0 Sent: Sunday", "0 Subject: Van", "1 b c"]
 }

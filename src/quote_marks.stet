@@ -8,15 +8,18 @@ pub type Format = fixed | flowed | flowed_delsp
 
 pub data Line { depth: Size, text: Str }
 
+pub fn Line.is_blank(self) -> Bool { @text.trim().is_empty() }
+
 // Splits a line into its marks and its text. One space after the marks isn't part of the text.
-pub fn read(line: Str, format: Format) -> Line {
-  claim credits.of_text(result.depth, result.text) == credits.of_line(line, format == :fixed, 0)
+pub fn read(line: Str, format: Format, added_depth: Size = 0) -> Line {
+  claim credits.of_text(result.depth, result.text)
+    == credits.of_line(line, format == :fixed, added_depth)
   claim if not line.has('\n') { not result.text.has('\n') }
 
-  var depth: Size = 0, rest = line
+  var depth: Size = added_depth, rest = line
   while rest.starts_with(">") {
     invariant credits.of_line(rest, format == :fixed, depth)
-      == credits.of_line(line, format == :fixed, 0)
+      == credits.of_line(line, format == :fixed, added_depth)
 
     depth += 1
     rest = rest[1..]
@@ -25,7 +28,7 @@ pub fn read(line: Str, format: Format) -> Line {
     if format == :fixed and rest.starts_with(" >") { rest = rest[1..] }
   }
 
-  has_padding = rest.starts_with(" ") and (depth > 0 or format != :fixed)
+  has_padding = rest.starts_with(" ") and (depth > added_depth or format != :fixed)
   prove if has_padding {
     credits.of_text(depth, rest[1..]) == credits.of_text(depth, rest)
   }

@@ -21,6 +21,8 @@ pub fn margin_width(text: Str) -> Int { text[..margin(text)].char_count() }
 
 pub fn is_list_item(text: Str) -> Bool { margin(text) > indent(text) }
 
+pub fn is_rule(text: Str) -> Bool { text.starts_with("--") or text.starts_with("__") }
+
 // Some readers take an indented ">", a "|" or "Bob>" for a quote mark and some don't. A line that
 // begins with one is never joined or broken, so that its words keep their depth for both kinds.
 pub fn may_be_quotation(text: Str) -> Bool {
