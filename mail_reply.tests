@@ -1,5 +1,5 @@
 import extra/mime
-import ./src/threads { late_order }
+import ./src/threads { late_order, nested }
 
 const me = Mailbox { name: "Help Desk", address: "help@shop.test" }
 const ann = Mailbox { name: "Lee, Ann", address: "ann@x.test" }
@@ -400,4 +400,21 @@ test "history is quoted with marks, and isn't deepened again when the reply is r
 
   again = passages(from_ann(text)).map(passage => "{passage.depth} {passage.text}")
   expect again.has("2 We promise a full refund.") and again.has("3 Is it late?")
+}
+
+test "words below more than 100 headings can't be quoted" {
+  whole = [Answer { quote: :whole }]
+  expect answered(nested(100), whole).ends_with("\n{">".repeat(101)} Hello.\n")
+  expect answered(nested(101), whole) fails :history_too_deep
+  expect answered(nested(101) + "x y z", [
+    Answer { quote: :phrase(each("x", "y z")) },
+  ]) fails :history_too_deep
+  expect answered(nested(101), [Answer { quote: :passages(0, 403) }]).ends_with(" Van\n[...]\n")
+}
+
+test "marks don't count toward the limit on history" {
+  whole = [Answer { quote: :whole }]
+  expect answered(nested(100) + ">> Deep.", whole).ends_with("\n{">".repeat(103)} Deep.\n")
+  expect build(Message { ..from_ann(nested(101)), marks_only: true }, [me], :author, whole).body
+    .ends_with("\n> Hello.\n")
 }

@@ -5,6 +5,7 @@ import ./credits
 import ./intended
 import ./passages { Passage }
 import ./plain_text
+import ./problem { Problem }
 import ./shape
 import ./wrapping { Block, credits_in }
 
@@ -16,6 +17,9 @@ pub data Frame { opening: Str, attribution: Str, omission_mark: Str, closing: St
 
 // What to quote before an answer. It's empty if an earlier answer's excerpt ended at the same spot.
 pub data Excerpt { start: Spot, end: Spot, answer: Text }
+
+// Each heading adds a mark to every line below it, so a small mail could make a huge reply.
+const max_added_depth = 100
 
 pub fn lay_out(original: [Passage], answers: [Answer], frame: Frame) -> List<Block> {
   claim if succeeds {
@@ -75,7 +79,31 @@ pub fn excerpts(original: [Passage], answers: [Answer]) -> List<Excerpt> {
   var excerpts = chosen(original, answers)
   excerpts.sort_by(excerpt => excerpt.end)
   divide(edit excerpts)
+  check_depth(original, excerpts)
   excerpts
+}
+
+fn check_depth(original: [Passage], excerpts: [Excerpt]) {
+  for number, is_quoted in touched(original.size, excerpts) {
+    if is_quoted and original[number].added_depth > max_added_depth {
+      fail Problem.history_too_deep
+    }
+  }
+}
+
+// Says of each passage whether any part of it is quoted. Divide the excerpts first, or this could
+// take quadratic time.
+fn touched(passage_count: Size, excerpts: [Excerpt]) -> List<Bool> {
+  var is_quoted = List.filled(passage_count, false)
+  for excerpt in excerpts {
+    var at = excerpt.start
+    while at < excerpt.end {
+      is_quoted[at.passage] = true
+      at = Spot { passage: at.passage + 1 }
+    }
+  }
+
+  is_quoted
 }
 
 // Returns all that each answer chooses, in the caller's order.

@@ -10,6 +10,7 @@ pub type Problem =
   | no_such_passages(Int, Int)
   | phrase_not_found(Text)
   | ambiguous_phrase(Text)
+  | history_too_deep
 
 Problem is Shown {
   fn text(self) -> Text {
@@ -23,6 +24,7 @@ Problem is Shown {
       :no_such_passages(first, last) => "the message has no passages from {first} to {last}"
       :phrase_not_found(phrase) => "the message doesn't say \"{phrase}\""
       :ambiguous_phrase(phrase) => "the message says \"{phrase}\" more than once"
+      :history_too_deep => "the message's history is nested too deeply to quote (see marks_only)"
     }
   }
 }

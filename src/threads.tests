@@ -22,3 +22,7 @@ pub const late_order = """
 
 // Makes a body from lines that have " / " between them.
 pub fn slashed(lines: Str) -> Text { lines.replace(" / ", "\n") }
+
+pub fn nested(headings: Size) -> Text {
+  "Help!\n" + "From: Bob\nSent: Monday\nSubject: Van\n\nHello.\n\n".repeat(headings)
+}
