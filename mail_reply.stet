@@ -16,6 +16,7 @@ import ./src/plain_text
 import ./src/problem
 import ./src/quote_marks
 import ./src/recipients
+import ./src/roles
 import ./src/sender
 import ./src/subject
 import ./src/threading
@@ -26,6 +27,7 @@ pub type Message = message.Message
 pub type Format = quote_marks.Format
 pub type Kind = recipients.Kind
 pub type Passage = reading.Passage
+pub type Role = roles.Role
 pub type Choice = choices.Choice
 pub type Answer = body.Answer
 pub type Problem = problem.Problem

@@ -5,6 +5,7 @@ import ./credits
 import ./headings { Place }
 import ./plain_text
 import ./quote_marks { Format, Line }
+import ./roles { Role }
 import ./shape
 
 // A paragraph, a list item, or a line that stands by itself. Its text is one line with no quote
@@ -12,6 +13,7 @@ import ./shape
 pub data Passage {
   depth: Size,
   text: Text,
+  role: Role = :text,
   follows_blank: Bool = false,
   is_preformatted: Bool = false,
   added_depth: Size = 0,  // How much of its depth comes from headings, and not from marks.
@@ -52,20 +54,32 @@ pub fn read(body: Str, format: Format, marks_only: Bool = false) -> List<Passage
       open.text.add(more)
       open.is_preformatted = false  // Its sender wrapped it, so we may too.
     } else {
+      follows_signature =
+        passages.last() is some(above) and above.role == :signature and above.depth == line.depth
       passages.push(Passage {
         depth: line.depth,
         text: line.text.trim_end(),
+        role: roles.by_first_line(line.text, place.part, follows_signature),
         follows_blank: previous is none and not passages.is_empty(),
         is_preformatted: shape.is_preformatted(line.text),
         added_depth: place.added_depth,
       })
     }
 
+    if place.part == :outside { note_introduction(edit passages) }
     prove credited(passages) == credited(earlier) + credits.of_text(line.depth, line.text)
     previous = written
   }
 
   passages
+}
+
+fn note_introduction(edit passages: List<Passage>) {
+  claim credited(passages) == credited(old passages)
+
+  if edit passages.last() is some(last) and roles.ends_introduction(last.text) {
+    last.role = :introduction
+  }
 }
 
 // Returns what a line adds to the open passage, or none if it begins another. `before` is the line
@@ -78,6 +92,7 @@ fn continuation(open: Passage, before: Str, line: Line, format: Format) -> Text?
 
   proof credits.trimmed(line.depth, line.text)
   if line.depth != open.depth { return none }
+  if roles.ends_introduction(open.text) or roles.begins_signature(line.text) { return none }
   above = quote_marks.read(before, format).text
   if shape.may_be_quotation(above) or line.text.trim_start().starts_with(">") { return none }
 

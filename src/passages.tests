@@ -1,4 +1,4 @@
-import ./threads { slashed }
+import ./threads { late_order, slashed }
 
 // Describes each passage as its depth and its text.
 fn outline(body: Str, format: Format = :fixed) -> List<Text> {
@@ -105,4 +105,45 @@ test "a second From is just more of a heading" {
 test "a heading and its From line each begin a passage in flowed text" {
   expect outline(slashed("a  / ---  / {heading} /  / b  / c"), :flowed)
     == ["0 a", "0 ---", "0 From: Carol", "0 Sent: Sunday", "0 Subject: Van", "1 b c"]
+}
+
+// Gives the first letter of each passage's role.
+fn initials(body: Str, format: Format = :fixed, marks_only: Bool = false) -> Text {
+  read(slashed(body), format, marks_only).map(each => "{each.role.name.first_bytes(1)}").join("")
+}
+
+test "each passage has a role" {
+  expect initials(late_order) == "tsshihhtihht"
+  expect initials(late_order, marks_only: true) == "tsssssssssss"
+  expect initials("From: London / To: Paris / Date: 4 May /  / Can I change this?") == "tttt"
+  expect initials("{quoted_heading} / > / > It's booked. / Thanks.") == "ttttt"
+}
+
+test "a heading that deepens nothing is still a heading" {
+  expect initials("{heading} /  / > a") == "ihht"
+  expect initials("{quoted_heading} / {each(">> a", "a")}") == "ihht"
+  expect initials(quoted_heading) == "ihh"
+}
+
+test "a passage outside a heading is an introduction if it ends as one" {
+  verb = each("wrote:", "writes:")
+  expect initials("Bob {verb} / > {full} / > {verb} / Bob {verb} no") == "iit"
+  expect initials("Bob {verb}", marks_only: true) == "i"
+  expect initials("{heading} {verb}") == "ihh"
+}
+
+test "nothing is joined on after an introduction" {
+  expect outline("{full} wrote: \nit.", each(Format.all)) == ["0 {full} wrote:", "0 it."]
+  expect outline("Bob wro \nte: \nit.", :flowed_delsp) == ["0 Bob wrote:", "0 it."]
+}
+
+test "a signature begins with two hyphens or twenty underscores, even in flowed text" {
+  expect initials("a  / {each("--", "--   ", "_".repeat(20))} /  / b", each(Format.all)) == "tss"
+  expect initials("a / {each("---", " --", "-- b", "_".repeat(19))} / b") == "ttt"
+}
+
+test "a signature ends at an introduction, a heading or a change of depth" {
+  expect initials("-- / a / > / b / Bob wrote: / c") == "sssit"
+  expect initials("-- / a / -- / {heading} /  / b") == "sshihht"
+  expect initials("> -- / > a / b / > c") == "sstt"
 }
