@@ -1,5 +1,5 @@
 import extra/mime
-import ./src/threads { late_order, nested }
+import ./src/threads { late_order, nested, slashed }
 
 const me = Mailbox { name: "Help Desk", address: "help@shop.test" }
 const ann = Mailbox { name: "Lee, Ann", address: "ann@x.test" }
@@ -417,4 +417,68 @@ test "marks don't count toward the limit on history" {
   expect answered(nested(100) + ">> Deep.", whole).ends_with("\n{">".repeat(103)} Deep.\n")
   expect build(Message { ..from_ann(nested(101)), marks_only: true }, [me], :author, whole).body
     .ends_with("\n> Hello.\n")
+}
+
+test "a phrase from the history comes below the From lines that introduce it" {
+  expect answered(late_order, [Answer { quote: :phrase("Is it late?"), text: "Yes." }]) == """
+    Ann wrote:
+    [...]
+    > From: Bob <bob@x.test>
+    [...]
+    >> From: Carol <carol@x.test>
+    [...]
+    >>> Is it late?
+
+    Yes.
+
+    """
+}
+
+const debate = """
+  Bob wrote:
+  > Carol wrote:
+  >> Ship on Friday.
+  > Too early.
+  I agree.
+  >> Use the van.
+  Dan wrote:
+  >> Paint it red.
+  No.
+  """
+
+test "an introduction holds until the next one that's no deeper" {
+  which = Answer { quote: :phrase("Use the van."), text: "Which?" }
+  why = Answer { quote: :phrase("Paint it red."), text: "Why?" }
+  expect answered(debate, [which, why]) == """
+    Ann wrote:
+    > Bob wrote:
+    >> Carol wrote:
+    [...]
+    >>> Use the van.
+
+    Which?
+
+    > Dan wrote:
+    >>> Paint it red.
+
+    Why?
+
+    [...]
+
+    """
+
+  expect answered(debate, [why])
+    == "Ann wrote:\n[...]\n> Dan wrote:\n>>> Paint it red.\n\nWhy?\n\n[...]\n"
+}
+
+test "an introduction is quoted whole and once, even if an answer chose part of it" {
+  answers = [Answer { quote: :passage(1) }, Answer { quote: :phrase("Monday"), text: "Sunday." }]
+  expect answered(slashed("On Monday Bob wrote: / > Yes."), answers)
+    == "Ann wrote:\n> On Monday\n\nSunday.\n\n> Bob wrote:\n>> Yes.\n"
+}
+
+test "the limit on history covers an introduction that wasn't chosen" {
+  history = (nested(101) + "Dan wrote:").lines().map(line => "> {line}\n").join("")
+  text = "{history}Mine.\n{">".repeat(200)} Deep."
+  expect answered(text, [Answer { quote: :phrase("Deep.") }]) fails :history_too_deep
 }

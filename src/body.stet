@@ -3,6 +3,7 @@
 import ./choices { Choice, Index, Spot }
 import ./credits
 import ./intended
+import ./introductions
 import ./passages { Passage }
 import ./plain_text
 import ./problem { Problem }
@@ -63,24 +64,52 @@ fn drop_final_blank(edit blocks: List<Block>) {
 }
 
 // Puts the answers in the original's order, and divides what they quote so that nothing is
-// repeated.
+// repeated. Each introduction that they need is one more excerpt, with no answer.
 pub fn excerpts(original: [Passage], answers: [Answer]) -> List<Excerpt> {
-  claim if succeeds { result.size == answers.size and are_in_order(result) }
+  claim if succeeds {
+    result.is_empty() == answers.is_empty() and are_in_order(result)
+  }
+
   claim if succeeds {
     every spot: Spot {
-      covers(result, spot) == covers(chosen(original, answers), spot)
+      covers(result, spot)
+        == (covers(chosen(original, answers), spot)
+          or introduces_any(original, spot.passage, chosen(original, answers)))
     }
   }
 
   claim if succeeds {
-    is_permutation(placings(result), placings(chosen(original, answers)))
+    is_permutation(
+      placings(result),
+      placings(chosen(original, answers))
+        + placings(introductions_to(original, arranged(chosen(original, answers)))),
+    )
   }
 
-  var excerpts = chosen(original, answers)
-  excerpts.sort_by(excerpt => excerpt.end)
-  divide(edit excerpts)
+  answered = arranged(chosen(original, answers))
+  excerpts = arranged(answered + introductions_to(original, answered))
   check_depth(original, excerpts)
   excerpts
+}
+
+fn arranged(unordered: [Excerpt]) -> List<Excerpt> {
+  claim are_in_order(result) and is_permutation(placings(result), placings(unordered))
+  claim every spot: Spot { covers(result, spot) == covers(unordered, spot) }
+
+  var excerpts = unordered.sorted_by(excerpt => excerpt.end)
+  divide(edit excerpts)
+  excerpts
+}
+
+fn introductions_to(original: [Passage], excerpts: [Excerpt]) -> List<Excerpt> {
+  claim every excerpt in result { excerpt.answer == "" }
+  claim every spot: Spot {
+    covers(result, spot) == introduces_any(original, spot.passage, excerpts)
+  }
+
+  introductions.needed(original, touched(original.size, excerpts)).map(number => {
+    Excerpt { start: Spot { passage: number }, end: Spot { passage: number + 1 }, answer: "" }
+  })
 }
 
 fn check_depth(original: [Passage], excerpts: [Excerpt]) {
@@ -226,6 +255,12 @@ spec fn are_in_order(excerpts: [Excerpt]) -> Bool {
 
 spec fn covers(excerpts: [Excerpt], spot: Spot) -> Bool {
   any excerpt in excerpts { excerpt.start <= spot and spot < excerpt.end }
+}
+
+spec fn introduces_any(original: [Passage], number: Int, excerpts: [Excerpt]) -> Bool {
+  any spot: Spot {
+    covers(excerpts, spot) and introductions.introduces(original, number, spot.passage)
+  }
 }
 
 // Each answer, and the spot that it follows.
