@@ -482,3 +482,40 @@ test "the limit on history covers an introduction that wasn't chosen" {
   text = "{history}Mine.\n{">".repeat(200)} Deep."
   expect answered(text, [Answer { quote: :phrase("Deep.") }]) fails :history_too_deep
 }
+
+const latest: List<Answer> = [Answer { quote: :latest }]
+
+test "the latest message leaves out the signature and the history, and marks that" {
+  from_list = slashed(
+    "It still hasn't come. / Bob wrote: / > It's sent. / {"_".repeat(20)} / Unsubscribe at x.test/u7"
+  )
+
+  expect answered(each(late_order, from_list), [Answer { quote: :latest, text: "Sorry." }])
+    == "Ann wrote:\n> It still hasn't come.\n\nSorry.\n\n[...]\n"
+  expect answered(each(nested(101), "Help!\n-- \nAnn"), latest) == "Ann wrote:\n> Help!\n[...]\n"
+}
+
+test "the latest message keeps the quotations that its author answered" {
+  expect answered(debate, latest) == answered(debate, [Answer { quote: :whole }])
+}
+
+test "the latest message is the whole one if its author wrote no text" {
+  expect answered("Bob wrote:\n> It's sent.", latest) == "Ann wrote:\n> Bob wrote:\n>> It's sent.\n"
+  expect answered("", latest) == ""
+}
+
+test "the latest message mixes with other choices" {
+  expect answered(late_order, [Answer { quote: :phrase("refund"), text: "Done." }] + latest) == """
+    Ann wrote:
+    > It still hasn't come.
+    [...]
+    > From: Bob <bob@x.test>
+    [...]
+    >> refund.
+
+    Done.
+
+    [...]
+
+    """
+}

@@ -137,11 +137,13 @@ fn touched(passage_count: Size, excerpts: [Excerpt]) -> List<Bool> {
 
 // Returns all that each answer chooses, in the caller's order.
 fn chosen(original: [Passage], answers: [Answer]) -> List<Excerpt> {
+  spec in_latest = choices.latest_count(original)
+
   claim if succeeds { result.size == answers.size }
   claim if succeeds {
     every at, answer in answers {
       result[at].answer == answer.text
-        and choices.fits(answer.quote, original.size, result[at].start, result[at].end)
+        and choices.fits(answer.quote, original.size, in_latest, result[at].start, result[at].end)
     }
   }
 

@@ -9,6 +9,7 @@ import ./shape
 // matches however its words were spaced or wrapped.
 pub type Choice =
   | whole
+  | latest  // All but the signature and history below the author's last words.
   | passage(Int)
   | passages(Int, Int)  // The first and the last.
   | phrase(Text)
@@ -23,7 +24,7 @@ Spot is Ordered
 pub data Span { start: Spot, end: Spot }
 
 // All of a message's words with single spaces between them, and the places where it may be cut.
-pub type Index { passage_count: Size, words: Text, cuts: List<Cut> }
+pub type Index { passage_count: Size, latest_count: Size, words: Text, cuts: List<Cut> }
 
 type Cut { in_words: Size, spot: Spot }
 
@@ -47,14 +48,30 @@ pub fn Index.new(passages: [Passage]) -> Index {
   }
 
   cuts.push(Cut { in_words: words.size, spot: Spot { passage: passages.size } })
-  Index { passage_count: passages.size, words, cuts }
+  Index { passage_count: passages.size, latest_count: latest_count(passages), words, cuts }
+}
+
+// Returns how many passages `:latest` chooses.
+pub fn latest_count(passages: [Passage]) -> Size {
+  claim every later in passages[result..] { later.role != :text or later.depth > 0 }
+  claim if passages.any(passage => passage.role == :text and passage.depth == 0) {
+    result > 0 and passages[result - 1].role == :text and passages[result - 1].depth == 0
+  } else {
+    result == passages.size
+  }
+
+  last = passages.find_last_where(passage => passage.role == :text and passage.depth == 0)
+  if last is some(number) { number + 1 } else { passages.size }
 }
 
 pub fn Index.span(self, choice: Choice) -> Span {
-  claim if succeeds { fits(choice, @passage_count, result.start, result.end) }
+  claim if succeeds {
+    fits(choice, @passage_count, @latest_count, result.start, result.end)
+  }
 
   match choice {
     :whole => @everything()
+    :latest => Span { start: Spot { passage: 0 }, end: Spot { passage: @latest_count } }
     :passage(number) => @range(number, number)
     :passages(first, last) => @range(first, last)
     :phrase(phrase) => @find(phrase, @everything())
@@ -92,9 +109,16 @@ fn Index.position(self, spot: Spot) -> Size {
 }
 
 // Whether a choice of whole passages is just what lies between two spots. It allows any phrase.
-pub spec fn fits(choice: Choice, passage_count: Int, start: Spot, end: Spot) -> Bool {
+pub spec fn fits(
+  choice: Choice,
+  passage_count: Int,
+  in_latest: Int,
+  start: Spot,
+  end: Spot,
+) -> Bool {
   (first, last) = match choice {
     :whole => (0, passage_count - 1)
+    :latest => (0, in_latest - 1)
     :passage(number) => (number, number)
     :passages(from, to) => (from, to)
     :phrase(_) | :phrase_in(_, _) => return true

@@ -11,6 +11,7 @@ fn place(choice: Choice) -> Text {
 }
 
 expect place(:whole) == "0.0 3.0"
+expect place(:latest) == "0.0 1.0"
 expect place(:passage(1)) == "1.0 2.0"
 expect place(:passages(1, 2)) == "1.0 3.0"
 
