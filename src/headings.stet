@@ -72,7 +72,16 @@ fn find_from(paragraph: [Line], skips_top: Bool) -> Size? {
   none
 }
 
-fn is_from(text: Str) -> Bool { text.starts_with("From:") }
+// Returns true if these texts have every label that a heading needs, anywhere among their words.
+pub fn has_every_label(texts: [Str]) -> Bool {
+  texts.any(text => text.words().any(is_from))
+    and texts.any(text => text.words().any(is_date))
+    and texts.any(text => text.words().any(is_subject))
+}
+
+pub fn begins_with_label(text: Str) -> Bool { is_from(text) or is_date(text) or is_subject(text) }
+
+pub fn is_from(text: Str) -> Bool { text.starts_with("From:") }
 fn is_date(text: Str) -> Bool { text.starts_with("Sent:") or text.starts_with("Date:") }
 fn is_subject(text: Str) -> Bool { text.starts_with("Subject:") }
 

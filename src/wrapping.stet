@@ -2,6 +2,7 @@
 
 import unicode
 import ./credits
+import ./headings
 import ./quote_marks
 import ./shape
 
@@ -16,10 +17,27 @@ pub data Block { depth: Size, text: Text = "", is_preformatted: Bool = false }
 pub fn write(blocks: [Block], width: Width) -> Text {
   claim credits.of_body(result) == credits_in(blocks)
 
+  // Wrapping mustn't make a heading, which would deepen the words below it for the reply's readers.
+  risks_heading = headings.has_every_label(blocks.map(block => block.text[..]))
+
   var body = ""
-  for block in blocks { add_rows(edit body, block.depth, rows(block, width)) }
+  for at, block in blocks {
+    stays_whole = block.is_preformatted or (risks_heading and is_rule_above_from(blocks, at))
+    add_rows(
+      edit body,
+      block.depth,
+      if stays_whole { [block.text] } else { rows(block, width, risks_heading) },
+    )
+  }
 
   body
+}
+
+// If such a rule were wrapped, the "From:" below it would no longer open its quotation.
+fn is_rule_above_from(blocks: [Block], at: Size) -> Bool {
+  shape.is_rule(blocks[at].text)
+    and blocks.get(at + 1) is some(next)
+    and headings.is_from(next.text)
 }
 
 fn add_rows(edit body: Text, depth: Size, rows: [Text]) {
@@ -42,14 +60,12 @@ fn add_rows(edit body: Text, depth: Size, rows: [Text]) {
 }
 
 // Cuts a block's text into rows. The later ones are indented to line up with the first word.
-fn rows(block: Block, width: Width) -> List<Text> {
+fn rows(block: Block, width: Width, risks_heading: Bool) -> List<Text> {
   claim every row in result { not row.has('\n') }
   claim result.flat_map(row => credits.of_text(block.depth, row))
     == credits.of_text(block.depth, block.text)
 
   text = block.text[..]
-  if block.is_preformatted { return [text] }
-
   hang = shape.margin_width(text)
   marks = if block.depth == 0 { 0 } else { block.depth + 1 }
 
@@ -58,7 +74,7 @@ fn rows(block: Block, width: Width) -> List<Text> {
   room = max(width - marks, marks + 2 * hang)
 
   var rows = List<Text>(), start: Size = 0
-  for end in row_starts(text, room, hang) {
+  for end in row_starts(text, room, hang, risks_heading) {
     invariant rows.flat_map(row => credits.of_text(block.depth, row))
       == credits.of_text(block.depth, text.bytes[..start])
 
@@ -92,8 +108,12 @@ fn indented(text: Str, columns: Int) -> Text {
 
 // Fills each row in turn, and returns where the ones after the first begin. A word that's too long
 // for a row isn't split, since it may be a link.
-fn row_starts(text: Str, room: Int, hang: Int) -> List<Size> {
-  points = shape.break_points(text)
+fn row_starts(text: Str, room: Int, hang: Int, risks_heading: Bool) -> List<Size> {
+  var points = shape.break_points(text)
+  if risks_heading {
+    points.retain(at => at == 0 or not headings.begins_with_label(text[at..]))
+  }
+
   var starts = List<Size>(), used = 0
   for index, start in points {
     piece = text[start..points.get(index + 1) else text.size]

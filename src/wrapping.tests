@@ -63,3 +63,12 @@ test "words keep their order and depth" (words: List<Word>, depth: u8, narrow: u
 
   expect found.join(" ") == text.words().list().join(" ")
 }
+
+test "wrapping never makes a heading" {
+  expect wrapped(1, "See From: Bob Date: Sunday Subject: Van", 1)
+    == "> See From:\n> Bob Date:\n> Sunday Subject:\n> Van\n"
+  expect wrapped(1, "See From: Bob Date: Sunday", 1) == "> See\n> From:\n> Bob\n> Date:\n> Sunday\n"
+
+  lines: List<Text> = ["--- Forwarded ---", "From:", "Date:", "Subject:"]
+  expect write(lines.map(text => Block { depth: 2, text }), 1).starts_with(">> --- Forwarded ---\n")
+}

@@ -1,0 +1,163 @@
+// Compares replies with a slow model of headings, roles and introductions. Its lines are too short
+// to be joined, so each line of text is a passage.
+
+import mail_reply { Answer, Choice, Format, Mailbox, Message, Options, Role }
+
+table Piece | text: Str {
+  blank     | ""
+  words     | "Some words."
+  wrote     | "Bob wrote:"
+  writes    | "Dan writes:"
+  dashes    | "--"
+  footer    | "____________________"
+  rule      | "--- Original Message ---"
+  from      | "From: Bob"
+  sent      | "Sent: Monday"
+  subject   | "Subject: Van"
+  heading   | "From: Bob\nDate: Sunday\nSubject: Van"
+  history   | "From: Bob\nSent: Monday\nSubject: Van\n\nHello."
+  flattened | "See From: Bob Date: Sunday Subject: Van"
+}
+
+type Marks = Int where 0 <= it <= 2
+type Pick = latest | passage(u8)
+data Line { marks: Int, text: Text }
+data Heading { start: Int, from: Int, end: Int, deepens: Bool }
+data Said { depth: Int, added_depth: Int, role: Role, text: Text }
+
+fn heading_at(lines: [Line], from: Int) -> Heading? {
+  if not lines[from].text.starts_with("From:") { return none }
+  marks = lines[from].marks
+  var end = from
+  while lines.get(end) is some(line) and line.text != "" and line.marks == marks { end += 1 }
+  labels = lines[from..end].map(line => copy line.text.cut(' ').0)
+  if not ((labels.has("Sent:") or labels.has("Date:")) and labels.has("Subject:")) { return none }
+
+  has_rule = lines.get(from - 1) is some(line)
+    and line.marks == marks
+    and line.text.first_bytes(2) is "--" | "__"
+  start = if has_rule { from - 1 } else { from }
+  before = lines[..start].last_where(line => line.text != "")?.marks else 0
+  after = lines[end..].first_where(line => line.text != "")?.marks else -1
+  if before < marks and after == marks { return none }
+  Heading { start, from, end, deepens: after <= marks }
+}
+
+fn model(lines: [Line], marks_only: Bool) -> List<Said> {
+  var headings = List<Heading>(), said = List<Said>()
+  for at, line in lines {
+    if line.text == "" or marks_only or headings.any(each => at < each.end) { continue }
+    if heading_at(lines, at) is some(heading) { headings.push(heading) }
+  }
+
+  for at, line in lines {
+    if line.text == "" { continue }
+    depth = line.marks + headings.count(each => {
+      each.deepens
+        and each.end <= at
+        and lines[each.end..at + 1].all(
+          below => below.text == "" or below.marks >= lines[each.from].marks
+        )
+    })
+
+    is_signed = said.last() is some(above) and above.role == :signature and above.depth == depth
+    role: Role = if headings.first_where(each => each.start <= at < each.end) is some(heading) {
+      if heading.from == at { :introduction } else { :heading }
+    } else if line.text is "Bob wrote:" | "Dan writes:" {
+      :introduction
+    } else if is_signed or line.text is "--" | "____________________" {
+      :signature
+    } else {
+      :text
+    }
+
+    said.push(Said { depth, added_depth: depth - line.marks, role, text: line.text })
+  }
+
+  said
+}
+
+fn is_chosen(said: [Said], picks: [Pick], at: Int) -> Bool {
+  is_new = said.map(each => each.role == :text and each.depth == 0)
+  picks.any(pick => match pick {
+    :latest => is_new[at..].has(true) or not is_new.has(true)
+    :passage(number) => number % said.size == at
+  })
+}
+
+fn is_quoted(said: [Said], picks: [Pick], at: Int) -> Bool {
+  if is_chosen(said, picks, at) { return true }
+  if said[at].role != :introduction { return false }
+  for later in at + 1..said.size {
+    is_deeper = said[later].depth > said[at].depth
+    if said[later].role == :introduction and not is_deeper { break }
+    if is_deeper and is_chosen(said, picks, later) { return true }
+  }
+
+  false
+}
+
+fn credited(depth: Int, text: Str) -> List<Text> { text.words().map(word => "{depth}:{word}") }
+
+test "a thread is read and quoted as the model says" (
+  pieces: List<(Marks, Piece)>,
+  picks: List<Pick>,
+  format: Format,
+) {
+  marks_only = each(false, true)
+  lines =
+    pieces.flat_map(((marks, piece)) => piece.text.split('\n').map(text => Line { marks, text }))
+  body = lines.map(line => if line.marks == 0 {
+    line.text
+  } else {
+    "{">".repeat(line.marks)} {line.text}"
+  })
+
+  original = Message {
+    from: [Mailbox { address: "ann@x.test" }],
+    body: body.join("\n"),
+    format,
+    marks_only,
+  }
+
+  said = model(lines, marks_only)
+  expect said == mail_reply.passages(original).map(passage => Said {
+    depth: passage.depth,
+    added_depth: passage.added_depth,
+    role: passage.role,
+    text: passage.text,
+  })
+
+  if said.is_empty() or picks.is_empty() { return }
+
+  for size in [1, 3, picks.size] { check_reply(original, said, picks.first_items(size)) }
+}
+
+fn check_reply(original: Message, said: [Said], picks: [Pick]) {
+  own = [Mailbox { address: "me@x.test" }]
+  answers = picks.map(pick => Answer {
+    quote: if pick is :passage(number) { :passage(number % said.size) } else { :latest },
+  })
+
+  var expected = List<Text>()
+  for at, each in said {
+    if not is_quoted(said, picks, at) {
+      if expected.last() != "0:[...]" { expected.push("0:[...]") }
+    } else if each.added_depth > 100 {
+      expect mail_reply.build(original, own, :author, answers) fails :history_too_deep
+      return
+    } else {
+      expected += credited(each.depth + 1, each.text)
+    }
+  }
+
+  for width in [1, 72] {
+    reply = mail_reply.build(original, own, :author, answers, Options { attribution: "", width })
+
+    // The reply's marks say it all, so reading it as the original was read deepens nothing again.
+    for marks_only in [true, original.marks_only] {
+      again = mail_reply.passages(Message { from: own, body: reply.body, marks_only })
+      expect again.flat_map(passage => credited(passage.depth, passage.text)) == expected
+    }
+  }
+}
