@@ -519,3 +519,18 @@ test "the latest message mixes with other choices" {
 
     """
 }
+
+// As above, each would take minutes if a step took quadratic time.
+test "long and hostile threads are answered in full" {
+  text = each(
+    "From: word\n".repeat(100_000),
+    "> From: word\n> Date: 1\n> Subject: 2\n".repeat(30_000) + "\n".repeat(100_000) + "> word",
+    "word wrote:\n> word\n".repeat(50_000),
+    "> a\n> From: b\n> Date: c\n> Subject: d\n\n> word\nword\n".repeat(15_000),
+  )
+
+  reply = answered(text, [Answer { quote: :whole }] + List.filled(20_000, latest[0]))
+  expect reply.count("word") == text.count("word") and reply.size < 3 * text.size
+}
+
+expect answered(nested(30_000), latest) == "Ann wrote:\n> Help!\n[...]\n"
