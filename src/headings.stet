@@ -20,7 +20,7 @@ data Paragraph { start: Size, end: Size, marks: Size }
 // Returns a place for each line.
 pub fn places(written: [Text], format: Format, marks_only: Bool) -> List<Place> {
   var places = List.filled(written.size, Place {})
-  if marks_only { return places }
+  if marks_only or not written.any(line => line.contains("From:")) { return places }
 
   lines = written.map(line => quote_marks.read(line, format))
   mark_headings(edit places, lines)
