@@ -74,11 +74,12 @@ pub fn passages(original: Message) -> List<Passage> {
   spec places = headings.places(lines, original.format, original.marks_only)
 
   claim reading.credited(result) == reading.said(lines, places, original.format)
-  claim if original.marks_only {
+  claim if original.marks_only or not headings.mentions_from(lines) {
     reading.credited(result)
       == lines.flat_map(line => credits.of_line(line, original.format == :fixed, 0))
   }
 
+  proof reading.said_by_marks(lines, places, original.format)
   reading.read(original.body, original.format, original.marks_only)
 }
 

@@ -48,6 +48,7 @@ pub fn lay_out(original: [Passage], answers: [Answer], frame: Frame) -> List<Blo
   }
 
   // These steps keep the proof short.
+  prove is_quoting == (parts.size > 0 and original.size > 0)
   prove parts[..parts.size] == parts and reached == intended.reached(parts)
   prove credits_in(blocks) == above + intended.dialogue(original, parts, frame.omission_mark)
 
@@ -67,7 +68,7 @@ fn drop_final_blank(edit blocks: List<Block>) {
 // repeated. Each introduction that they need is one more excerpt, with no answer.
 pub fn excerpts(original: [Passage], answers: [Answer]) -> List<Excerpt> {
   claim if succeeds {
-    result.is_empty() == answers.is_empty() and are_in_order(result)
+    (result.size > 0) == (answers.size > 0) and are_in_order(result)
   }
 
   claim if succeeds {
@@ -86,6 +87,15 @@ pub fn excerpts(original: [Passage], answers: [Answer]) -> List<Excerpt> {
     )
   }
 
+  claim if succeeds { not is_too_deep(original, result) }
+
+  // Nothing that's quoted loses its speaker, not even an introduction that wasn't chosen.
+  claim if succeeds {
+    every spot: Spot {
+      if introduces_any(original, spot.passage, result) { covers(result, spot) }
+    }
+  }
+
   answered = arranged(chosen(original, answers))
   excerpts = arranged(answered + introductions_to(original, answered))
   check_depth(original, excerpts)
@@ -93,7 +103,8 @@ pub fn excerpts(original: [Passage], answers: [Answer]) -> List<Excerpt> {
 }
 
 fn arranged(unordered: [Excerpt]) -> List<Excerpt> {
-  claim are_in_order(result) and is_permutation(placings(result), placings(unordered))
+  claim result.size == unordered.size and are_in_order(result)
+  claim is_permutation(placings(result), placings(unordered))
   claim every spot: Spot { covers(result, spot) == covers(unordered, spot) }
 
   var excerpts = unordered.sorted_by(excerpt => excerpt.end)
@@ -103,8 +114,16 @@ fn arranged(unordered: [Excerpt]) -> List<Excerpt> {
 
 fn introductions_to(original: [Passage], excerpts: [Excerpt]) -> List<Excerpt> {
   claim every excerpt in result { excerpt.answer == "" }
+  claim if excerpts.is_empty() { result.is_empty() }
   claim every spot: Spot {
     covers(result, spot) == introduces_any(original, spot.passage, excerpts)
+  }
+
+  prove every number in 0..original.size {
+    touches(excerpts, number)
+      == any spot: Spot { covers(excerpts, spot) and spot.passage == number }
+  } by {
+    touched_where_covered(excerpts, number)
   }
 
   introductions.needed(original, touched(original.size, excerpts)).map(number => {
@@ -113,6 +132,15 @@ fn introductions_to(original: [Passage], excerpts: [Excerpt]) -> List<Excerpt> {
 }
 
 fn check_depth(original: [Passage], excerpts: [Excerpt]) {
+  claim fails == is_too_deep(original, excerpts)
+
+  prove every number in 0..original.size {
+    touches(excerpts, number)
+      == any spot: Spot { covers(excerpts, spot) and spot.passage == number }
+  } by {
+    touched_where_covered(excerpts, number)
+  }
+
   for number, is_quoted in touched(original.size, excerpts) {
     if is_quoted and original[number].added_depth > max_added_depth {
       fail Problem.history_too_deep
@@ -123,13 +151,18 @@ fn check_depth(original: [Passage], excerpts: [Excerpt]) {
 // Says of each passage whether any part of it is quoted. Divide the excerpts first, or this could
 // take quadratic time.
 fn touched(passage_count: Size, excerpts: [Excerpt]) -> List<Bool> {
+  claim result.size == passage_count
+  claim every number in 0..passage_count { result[number] == touches(excerpts, number) }
+
   var is_quoted = List.filled(passage_count, false)
-  for excerpt in excerpts {
-    var at = excerpt.start
-    while at < excerpt.end {
-      is_quoted[at.passage] = true
-      at = Spot { passage: at.passage + 1 }
+  for at, excerpt in excerpts {
+    invariant every number in 0..passage_count {
+      is_quoted[number] == touches(excerpts[..at], number)
     }
+
+    if excerpt.start >= excerpt.end { continue }
+    end = if excerpt.end.offset == 0 { excerpt.end.passage } else { excerpt.end.passage + 1 }
+    for number in excerpt.start.passage..end { is_quoted[number] = true }
   }
 
   is_quoted
@@ -259,7 +292,40 @@ spec fn covers(excerpts: [Excerpt], spot: Spot) -> Bool {
   any excerpt in excerpts { excerpt.start <= spot and spot < excerpt.end }
 }
 
+// Whether any part of this passage is in an excerpt.
+spec fn touches(excerpts: [Excerpt], number: Size) -> Bool {
+  any excerpt in excerpts {
+    excerpt.start < excerpt.end
+      and excerpt.start.passage <= number
+      and Spot { passage: number } < excerpt.end
+  }
+}
+
+proof fn touched_where_covered(excerpts: [Excerpt], number: Size) {
+  claim touches(excerpts, number)
+    == any spot: Spot { covers(excerpts, spot) and spot.passage == number }
+
+  spec top = Spot { passage: number }
+  prove every excerpt in excerpts {
+    if excerpt.start < excerpt.end { covers(excerpts, excerpt.start) }
+  }
+
+  prove every excerpt in excerpts {
+    if excerpt.start.passage < number and top < excerpt.end { covers(excerpts, top) }
+  }
+}
+
+spec fn is_too_deep(original: [Passage], excerpts: [Excerpt]) -> Bool {
+  opaque
+  any spot: Spot {
+    covers(excerpts, spot)
+      and original.get(spot.passage) is some(passage)
+      and passage.added_depth > 100
+  }
+}
+
 spec fn introduces_any(original: [Passage], number: Int, excerpts: [Excerpt]) -> Bool {
+  opaque
   any spot: Spot {
     covers(excerpts, spot) and introductions.introduces(original, number, spot.passage)
   }

@@ -19,13 +19,28 @@ data Paragraph { start: Size, end: Size, marks: Size }
 
 // Returns a place for each line.
 pub fn places(written: [Text], format: Format, marks_only: Bool) -> List<Place> {
-  var places = List.filled(written.size, Place {})
-  if marks_only or not written.any(line => line.contains("From:")) { return places }
+  claim result.size == written.size
+  claim if marks_only or not mentions_from(written) {
+    every place in result { place.added_depth == 0 }
+  }
 
-  lines = written.map(line => quote_marks.read(line, format))
+  claim deepens_just_history(result, read_marks(written, format))
+
+  var places = List.filled(written.size, Place {})
+  if marks_only or not mentions_from(written) { return places }
+
+  lines = read_marks(written, format)
   mark_headings(edit places, lines)
   deepen(edit places, lines)
   places
+}
+
+pub fn mentions_from(written: [Text]) -> Bool { written.any(line => line.contains("From:")) }
+
+fn read_marks(written: [Text], format: Format) -> List<Line> {
+  claim result.size == written.size
+
+  written.map(line => quote_marks.read(line, format))
 }
 
 fn mark_headings(edit places: [Place], lines: [Line]) {
@@ -86,13 +101,70 @@ fn is_date(text: Str) -> Bool { text.starts_with("Sent:") or text.starts_with("D
 fn is_subject(text: Str) -> Bool { text.starts_with("Subject:") }
 
 fn deepen(edit places: [Place], lines: [Line]) {
-  var open = List<Size>()  // The marks of each heading whose history hasn't ended.
+  proved require places.size == lines.size
+
+  claim deepens_just_history(places, lines)
+
+  var open = List<Size>()  // The last line of each heading whose history hasn't ended.
   for at, line in lines {
-    if not line.is_blank() {
-      while open.last() is some(marks) and marks > line.depth { _ = open.pop() }
+    invariant every i in 0..places.size { places[i].opens_history == (old places)[i].opens_history }
+    invariant every end in open {
+      end < at and places[end].opens_history and lasts(lines, end, at - 1)
     }
 
+    invariant every inner in 0..open.size {
+      every outer in 0..inner { open[outer] < open[inner] }
+    }
+
+    invariant every end in 0..at {
+      if places[end].opens_history and lasts(lines, end, at - 1) {
+        open.get(places[end].added_depth) == end
+      }
+    }
+
+    invariant every later in 0..at {
+      lines[later].is_blank() or is_below_its_headings(places, lines, later)
+    }
+
+    invariant every later in 0..at {
+      lines[later].is_blank() or is_deepened_only_in_history(places, lines, later)
+    }
+
+    if line.is_blank() { continue }
+    while open.last() is some(end) and lines[end].depth > line.depth { _ = open.pop() }
+    prove every end in open { lasts(lines, end, at) }
     places[at].added_depth = open.size
-    if places[at].opens_history { open.push(line.depth) }
+    if places[at].opens_history { open.push(at) }
   }
+}
+
+spec fn deepens_just_history(places: [Place], lines: [Line]) -> Bool {
+  places.size == lines.size and every at in 0..lines.size {
+    lines[at].is_blank()
+      or (is_below_its_headings(places, lines, at)
+        and is_deepened_only_in_history(places, lines, at))
+  }
+}
+
+// Whether a line is deepened more than each heading in whose history it is.
+spec fn is_below_its_headings(places: [Place], lines: [Line], at: Int) -> Bool {
+  0 <= at < places.size and every end in 0..at {
+    if places[end].opens_history and lasts(lines, end, at) {
+      places[at].added_depth > places[end].added_depth
+    }
+  }
+}
+
+spec fn is_deepened_only_in_history(places: [Place], lines: [Line], at: Int) -> Bool {
+  0 <= at < places.size
+    and if places[at].added_depth > 0 {
+      any end in 0..at { places[end].opens_history and lasts(lines, end, at) }
+    }
+}
+
+// Whether no text below a heading's last line, down to a later line, has fewer marks than it.
+spec fn lasts(lines: [Line], end: Int, later: Int) -> Bool {
+  0 <= end <= later < lines.size
+    and not lines[end].is_blank()
+    and every at in end + 1..=later { lines[at].is_blank() or lines[at].depth >= lines[end].depth }
 }

@@ -66,8 +66,8 @@ pub fn read(body: Str, format: Format, marks_only: Bool = false) -> List<Passage
       })
     }
 
-    if place.part == :outside { note_introduction(edit passages) }
     prove credited(passages) == credited(earlier) + credits.of_text(line.depth, line.text)
+    if place.part == :outside { note_introduction(edit passages) }
     previous = written
   }
 
@@ -137,4 +137,15 @@ pub spec fn said(lines: [Text], places: [Place], format: Format) -> [credits.Cre
   last = lines.last() else return []
   said(lines[..lines.size - 1], places, format)
     + credits.of_line(last, format == :fixed, places.get(lines.size - 1)?.added_depth else 0)
+}
+
+pub proof fn said_by_marks(lines: [Text], places: [Place], format: Format) {
+  decreases lines.size
+
+  claim if places.all(place => place.added_depth == 0) {
+    said(lines, places, format)
+      == lines.flat_map(line => credits.of_line(line, format == :fixed, 0))
+  }
+
+  if lines.size > 0 { said_by_marks(lines[..lines.size - 1], places, format) }
 }
