@@ -155,11 +155,7 @@ fn touched(passage_count: Size, excerpts: [Excerpt]) -> List<Bool> {
   claim every number in 0..passage_count { result[number] == touches(excerpts, number) }
 
   var is_quoted = List.filled(passage_count, false)
-  for at, excerpt in excerpts {
-    invariant every number in 0..passage_count {
-      is_quoted[number] == touches(excerpts[..at], number)
-    }
-
+  for excerpt in excerpts {
     if excerpt.start >= excerpt.end { continue }
     end = if excerpt.end.offset == 0 { excerpt.end.passage } else { excerpt.end.passage + 1 }
     for number in excerpt.start.passage..end { is_quoted[number] = true }

@@ -107,7 +107,6 @@ fn deepen(edit places: [Place], lines: [Line]) {
 
   var open = List<Size>()  // The last line of each heading whose history hasn't ended.
   for at, line in lines {
-    invariant every i in 0..places.size { places[i].opens_history == (old places)[i].opens_history }
     invariant every end in open {
       end < at and places[end].opens_history and lasts(lines, end, at - 1)
     }
@@ -132,7 +131,6 @@ fn deepen(edit places: [Place], lines: [Line]) {
 
     if line.is_blank() { continue }
     while open.last() is some(end) and lines[end].depth > line.depth { _ = open.pop() }
-    prove every end in open { lasts(lines, end, at) }
     places[at].added_depth = open.size
     if places[at].opens_history { open.push(at) }
   }

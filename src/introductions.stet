@@ -15,7 +15,6 @@ pub fn needed(original: [Passage], is_quoted: [Bool]) -> List<Size> {
   // An introduction here is needed if it's shallower than the limit.
   var numbers = List<Size>(), limit: Size = 0
   for at, passage in reverse original {
-    invariant (numbers.is_empty() and limit == 0) or is_quoted.has(true)
     invariant every depth: Size {
       (depth < limit)
         == any later in at..original.size { is_quoted[later] and holds(original, depth, at, later) }
