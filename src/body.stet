@@ -96,8 +96,10 @@ pub fn excerpts(original: [Passage], answers: [Answer]) -> List<Excerpt> {
     }
   }
 
-  answered = arranged(chosen(original, answers))
+  wanted = chosen(original, answers)
+  answered = arranged(wanted)
   excerpts = arranged(answered + introductions_to(original, answered))
+  proof introductions_need_no_others(original, wanted, excerpts)
   check_depth(original, excerpts)
   excerpts
 }
@@ -324,6 +326,25 @@ spec fn introduces_any(original: [Passage], number: Int, excerpts: [Excerpt]) ->
   opaque
   any spot: Spot {
     covers(excerpts, spot) and introductions.introduces(original, number, spot.passage)
+  }
+}
+
+// Whatever introduces an introduction also introduces the passages for which that one holds.
+proof fn introductions_need_no_others(original: [Passage], wanted: [Excerpt], quoted: [Excerpt]) {
+  require every spot: Spot {
+    covers(quoted, spot) == (covers(wanted, spot) or introduces_any(original, spot.passage, wanted))
+  }
+
+  claim every spot: Spot {
+    if introduces_any(original, spot.passage, quoted) { covers(quoted, spot) }
+  }
+
+  prove every number: Int {
+    every spot: Spot {
+      if covers(quoted, spot) and introductions.introduces(original, number, spot.passage) {
+        introduces_any(original, number, wanted)
+      }
+    }
   }
 }
 

@@ -104,6 +104,7 @@ fn deepen(edit places: [Place], lines: [Line]) {
   proved require places.size == lines.size
 
   claim deepens_just_history(places, lines)
+  claim every at, place in places { place.opens_history == (old places)[at].opens_history }
 
   var open = List<Size>()  // The last line of each heading whose history hasn't ended.
   for at, line in lines {
