@@ -84,7 +84,7 @@ pub fn passages(original: Message) -> List<Passage> {
 }
 
 // Builds a reply. `own` is all of the caller's addresses, with the usual one first. Only what the
-// answers choose is quoted, and they may come in any order.
+// answers choose is quoted, with its introductions, and they may come in any order.
 pub fn build(
   original: Message,
   own: [Mailbox],
