@@ -338,14 +338,6 @@ proof fn introductions_need_no_others(original: [Passage], wanted: [Excerpt], qu
   claim every spot: Spot {
     if introduces_any(original, spot.passage, quoted) { covers(quoted, spot) }
   }
-
-  prove every number: Int {
-    every spot: Spot {
-      if covers(quoted, spot) and introductions.introduces(original, number, spot.passage) {
-        introduces_any(original, number, wanted)
-      }
-    }
-  }
 }
 
 // Each answer, and the spot that it follows.
