@@ -483,6 +483,78 @@ test "the limit on history covers an introduction that wasn't chosen" {
   expect answered(text, [Answer { quote: :phrase("Deep.") }]) fails :history_too_deep
 }
 
+const from_iphone = """
+  Fine.
+  > On Monday, Bob wrote:
+  >
+  > We promise a full refund.
+  >
+  >> On Sunday, Carol wrote:
+  >>
+  >> Is it late?
+  """
+
+test "an introduction inside its quotation comes with its speaker's words" {
+  expect answered(from_iphone, [Answer { quote: :phrase("full refund."), text: "No." }]) == """
+    Ann wrote:
+    [...]
+    >> On Monday, Bob wrote:
+    [...]
+    >> full refund.
+
+    No.
+
+    [...]
+
+    """
+}
+
+test "introductions inside their quotations nest, and keep their depth and role" {
+  expect answered(from_iphone, [Answer { quote: :phrase("Is it late?"), text: "Yes." }]) == """
+    Ann wrote:
+    [...]
+    >> On Monday, Bob wrote:
+    [...]
+    >>> On Sunday, Carol wrote:
+    >>>
+    >>> Is it late?
+
+    Yes.
+
+    """
+
+  expect passages(from_ann(from_iphone)).map(passage => (passage.depth, passage.role))
+    == [(0, :text), (1, :introduction), (1, :text), (2, :introduction), (2, :text)]
+}
+
+// Returns the first word of each "wrote:" line that comes with a phrase, below the attribution.
+fn named(lines: Str, phrase: Str) -> List<Text> {
+  reply = answered(slashed(lines), [Answer { quote: :phrase(phrase) }])
+  reply.lines()[1..]
+    .filter(line => line.ends_with("wrote:"))
+    .map(line => copy line.trim_start_chars(ascii_set("> ")).cut(' ').0)
+}
+
+test "introductions above and inside their quotations may be mixed" {
+  text = "Bob wrote: / >> Carol wrote: / >> Is it late? / > It's sent. / Good."
+  expect named(text, "Is it late?") == ["Bob", "Carol"]
+  expect named(text, "It's sent.") == ["Bob"]
+  expect named(text, "Good.").is_empty()
+}
+
+test "an introduction inside its quotation holds past the answers to it, until the next one" {
+  text =
+    "> Bob wrote: / > Use the van. / Which? / > Go early. / When? / > Dan wrote: / > Paint it red."
+  expect named(text, "Go early.") == ["Bob"]
+  expect named(text, "Paint it red.") == ["Dan"]
+}
+
+test "text with fewer marks doesn't decide whether an introduction is inside" {
+  text = "Bob wrote: / > Carol wrote: / [...] / >> Ship on Friday. / > Too early."
+  expect named(text, "Too early.") == ["Bob"]
+  expect named("> Carol wrote: / [...] / > Ship on Friday.", "Ship on Friday.") == ["Carol"]
+}
+
 const latest: List<Answer> = [Answer { quote: :latest }]
 
 test "the latest message leaves out the signature and the history, and marks that" {
