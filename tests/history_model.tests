@@ -12,6 +12,7 @@ table Piece | text: Str {
   footer    | "____________________"
   rule      | "--- Original Message ---"
   from      | "From: Bob"
+  both      | "From: Bob wrote:"
   sent      | "Sent: Monday"
   subject   | "Subject: Van"
   heading   | "From: Bob\nDate: Sunday\nSubject: Van"
@@ -23,7 +24,7 @@ type Marks = Int where 0 <= it <= 2
 type Pick = latest | passage(u8)
 data Line { marks: Int, text: Text }
 data Heading { start: Int, from: Int, end: Int, deepens: Bool }
-data Said { depth: Int, added_depth: Int, role: Role, text: Text }
+data Said { depth: Int, added_depth: Int, role: Role, text: Text, is_inside: Bool }
 
 fn heading_at(lines: [Line], from: Int) -> Heading? {
   if not lines[from].text.starts_with("From:") { return none }
@@ -63,7 +64,7 @@ fn model(lines: [Line], marks_only: Bool) -> List<Said> {
     is_signed = said.last() is some(above) and above.role == :signature and above.depth == depth
     role: Role = if headings.first_where(each => each.start <= at < each.end) is some(heading) {
       if heading.from == at { :introduction } else { :heading }
-    } else if line.text is "Bob wrote:" | "Dan writes:" {
+    } else if line.text is "Bob wrote:" | "Dan writes:" | "From: Bob wrote:" {
       :introduction
     } else if is_signed or line.text is "--" | "____________________" {
       :signature
@@ -71,7 +72,14 @@ fn model(lines: [Line], marks_only: Bool) -> List<Said> {
       :text
     }
 
-    said.push(Said { depth, added_depth: depth - line.marks, role, text: line.text })
+    is_inside = role == :introduction
+      and not headings.any(each => each.from == at)
+      and (lines[..at].last_where(above => above.text != "")?.marks else 0) < line.marks
+      and lines[at + 1..].first_where(
+        below => below.text != "" and below.marks >= line.marks
+      )?.marks == line.marks
+
+    said.push(Said { depth, added_depth: depth - line.marks, role, text: line.text, is_inside })
   }
 
   said
@@ -85,11 +93,15 @@ fn is_chosen(said: [Said], picks: [Pick], at: Int) -> Bool {
   })
 }
 
+fn counts_as(said: Said) -> Int {
+  if said.is_inside { said.depth - 1 } else { said.depth }
+}
+
 fn is_quoted(said: [Said], picks: [Pick], at: Int) -> Bool {
   if is_chosen(said, picks, at) { return true }
   if said[at].role != :introduction { return false }
   for later in at + 1..said.size {
-    is_deeper = said[later].depth > said[at].depth
+    is_deeper = counts_as(said[later]) > counts_as(said[at])
     if said[later].role == :introduction and not is_deeper { break }
     if is_deeper and is_chosen(said, picks, later) { return true }
   }
@@ -121,12 +133,14 @@ test "a thread is read and quoted as the model says" (
   }
 
   said = model(lines, marks_only)
-  expect said == mail_reply.passages(original).map(passage => Said {
-    depth: passage.depth,
-    added_depth: passage.added_depth,
-    role: passage.role,
-    text: passage.text,
-  })
+  expect said.map(each => Said { ..each, is_inside: false })
+    == mail_reply.passages(original).map(passage => Said {
+      depth: passage.depth,
+      added_depth: passage.added_depth,
+      role: passage.role,
+      text: passage.text,
+      is_inside: false,
+    })
 
   if said.is_empty() or picks.is_empty() { return }
 
