@@ -17,6 +17,8 @@
    and rewrapping never changes their depth.
 10. Whatever I quote comes below the introductions that the original gave it, and nothing else that I
     didn't choose is quoted.
+11. An introduction that's inside its quotation comes with whatever I quote of that speaker's words.
+12. No introduction changes the depth of any word.
 
 ## Other rules
 Recipients
@@ -58,6 +60,8 @@ Bodies
 - A second "From:" line in a heading is just more of that heading.
 - A heading opens a `>` quotation if it has marks, and the nearest text above it has fewer or there's
   none. A blank line's marks never open or end a quotation, a history or a signature.
+- An introduction isn't inside its quotation if no later text has as many marks. The levels that headings
+  add aren't marks. Quoting part of an inside introduction doesn't bring the rest of it.
 - No line is joined on after "wrote:" or "writes:", even in a heading.
 - `marks_only` leaves signatures, and introductions that end with "wrote:" or "writes:".
 - `history_too_deep` counts only the levels that headings add. It also covers an introduction that's

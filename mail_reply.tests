@@ -555,6 +555,17 @@ test "text with fewer marks doesn't decide whether an introduction is inside" {
   expect named("> Carol wrote: / [...] / > Ship on Friday.", "Ship on Friday.") == ["Carol"]
 }
 
+test "the rule for introductions inside their quotations has the limits that README.md gives" {
+  expect named("Bob wrote: / > Carol wrote: / > Too early.", "Too early.") == ["Carol"]
+  expect named("> Bob wrote: / >> Is it late? / > It's sent.", "It's sent.").is_empty()
+  expect named("> Bob wrote: / > Go early. /  / > Dan wrote: / > Paint it.", "Paint it.") == ["Bob"]
+}
+
+test "part of an introduction that's inside its quotation brings only the ones around it" {
+  expect answered(from_iphone, [Answer { quote: :phrase("Sunday") }])
+    == "Ann wrote:\n[...]\n>> On Monday, Bob wrote:\n[...]\n>>> Sunday,\n[...]\n"
+}
+
 const latest: List<Answer> = [Answer { quote: :latest }]
 
 test "the latest message leaves out the signature and the history, and marks that" {
@@ -598,6 +609,7 @@ test "long and hostile threads are answered in full" {
     "From: word\n".repeat(100_000),
     "> From: word\n> Date: 1\n> Subject: 2\n".repeat(30_000) + "\n".repeat(100_000) + "> word",
     "word wrote:\n> word\n".repeat(50_000),
+    "> word wrote:\nword\n".repeat(50_000),
     "> a\n> From: b\n> Date: c\n> Subject: d\n\n> word\nword\n".repeat(15_000),
   )
 

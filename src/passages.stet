@@ -3,6 +3,7 @@
 import unicode
 import ./credits
 import ./headings { Place }
+import ./inside
 import ./plain_text
 import ./quote_marks { Format, Line }
 import ./roles { Role }
@@ -16,8 +17,9 @@ pub data Passage {
   role: Role = :text,
   follows_blank: Bool = false,
   is_preformatted: Bool = false,
-  added_depth: Size = 0,  // How much of its depth comes from headings, and not from marks.
-}
+  added_depth: Size = 0,    // How much of its depth comes from headings, and not from marks.
+  is_inside: Bool = false,  // It's an introduction with the same marks as the words it introduces.
+} where added_depth <= depth and (not is_inside or depth > 0)
 
 // Mail clients wrap fixed text somewhere between these columns.
 const narrowest_wrap = 65
@@ -32,7 +34,7 @@ pub fn read(body: Str, format: Format, marks_only: Bool = false) -> List<Passage
 
   lines = plain_text.lines(body)
   places = headings.places(lines, format, marks_only)
-  var passages = List<Passage>(), previous: Str? = none
+  var passages = List<Passage>(), in_heading = List<Bool>(), previous: Str? = none
   for at, written in lines {
     invariant credited(passages) == said(lines[..at], places, format)
 
@@ -64,6 +66,8 @@ pub fn read(body: Str, format: Format, marks_only: Bool = false) -> List<Passage
         is_preformatted: shape.is_preformatted(line.text),
         added_depth: place.added_depth,
       })
+
+      in_heading.push(place.part != :outside)
     }
 
     prove credited(passages) == credited(earlier) + credits.of_text(line.depth, line.text)
@@ -71,6 +75,7 @@ pub fn read(body: Str, format: Format, marks_only: Bool = false) -> List<Passage
     previous = written
   }
 
+  inside.mark(edit passages, in_heading)
   passages
 }
 

@@ -132,6 +132,42 @@ test "a passage outside a heading is an introduction if it ends as one" {
   expect initials("{heading} {verb}") == "ihh"
 }
 
+// Gives the numbers of the introductions that are inside their quotations.
+fn inside_ones(body: Str, format: Format = :fixed, marks_only: Bool = false) -> List<Int> {
+  var numbers = List<Int>()
+  for number, passage in read(slashed(body), format, marks_only) {
+    if passage.is_inside { numbers.push(number) }
+  }
+
+  numbers
+}
+
+test "an introduction is inside if it opens a quotation that goes on with the same marks" {
+  expect inside_ones("a / > / > Bob {each("wrote:", "writes:")} / >> / b / > c") == [1]
+  expect inside_ones(
+    each(
+      "Bob wrote: / a",
+      "> a /  / > Bob wrote: / > b",
+      "> Bob wrote: / >> a / > b",
+      "> Bob wrote: / a",
+    )
+  ).is_empty()
+}
+
+test "an introduction that was wrapped is still inside" {
+  expect inside_ones("a / > {full}  / > wrote: / > b", each(Format.all)) == [1]
+}
+
+test "only marks decide whether an introduction is inside, and not what headings add" {
+  expect inside_ones("{heading} /  / Bob wrote: / a / > Dan wrote: / b / > c") == [5]
+}
+
+test "a heading is never inside its quotation, even if its From line ends as an introduction" {
+  body = "> From: Bob wrote: / > Sent: Sunday / > Subject: Van / >> a"
+  expect inside_ones(body).is_empty()
+  expect inside_ones(body, marks_only: true) == [0]
+}
+
 test "nothing is joined on after an introduction" {
   expect outline("{full} wrote: \nit.", each(Format.all)) == ["0 {full} wrote:", "0 it."]
   expect outline("Bob wro \nte: \nit.", :flowed_delsp) == ["0 Bob wrote:", "0 it."]

@@ -133,14 +133,13 @@ test "a thread is read and quoted as the model says" (
   }
 
   said = model(lines, marks_only)
-  expect said.map(each => Said { ..each, is_inside: false })
-    == mail_reply.passages(original).map(passage => Said {
-      depth: passage.depth,
-      added_depth: passage.added_depth,
-      role: passage.role,
-      text: passage.text,
-      is_inside: false,
-    })
+  expect said == mail_reply.passages(original).map(passage => Said {
+    depth: passage.depth,
+    added_depth: passage.added_depth,
+    role: passage.role,
+    text: passage.text,
+    is_inside: passage.is_inside,
+  })
 
   if said.is_empty() or picks.is_empty() { return }
 
