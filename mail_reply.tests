@@ -603,6 +603,31 @@ test "the latest message mixes with other choices" {
     """
 }
 
+// Makes a body as `slashed` does, with a no-break space for each "~".
+fn spaced(lines: Str) -> Text { slashed(lines).replace("~", "\u{a0}") }
+
+test "a line with only a no-break space ends a heading" {
+  text = spaced(
+    "It still hasn't come. / ~ / From: Bob / Sent: Monday / Subject: Order 7 / ~ / We promise a full refund."
+  )
+
+  original = Message { ..from_ann(text), format: each(Format.all) }
+  expect passages(original).size == 5
+  expect build(original, [me], :author, [
+    Answer { quote: :phrase("full refund."), text: "No." },
+  ]).body == "Ann wrote:\n[...]\n> From: Bob\n[...]\n>> full refund.\n\nNo.\n"
+}
+
+test "a line with only a no-break space isn't the author's latest text" {
+  expect answered(spaced("Thanks. / Bob wrote: / > It's sent. / ~"), latest)
+    == "Ann wrote:\n> Thanks.\n[...]\n"
+}
+
+test "no-break spaces are kept only on a line that has something else" {
+  expect answered(spaced("Pay 10~EUR. / ~ ~ / Thanks."), [Answer { quote: :whole }])
+    == spaced("Ann wrote: / > Pay 10~EUR. / > / > Thanks.\n")
+}
+
 // As above, each would take minutes if a step took quadratic time.
 test "long and hostile threads are answered in full" {
   text = each(
