@@ -76,7 +76,7 @@ pub fn passages(original: Message) -> List<Passage> {
   claim reading.credited(result) == reading.said(lines, places, original.format)
   claim if original.marks_only or not headings.mentions_from(lines) {
     reading.credited(result)
-      == lines.flat_map(line => credits.of_line(line, original.format == :fixed, 0))
+      == lines.flat_map(line => credits.of_original_line(line, original.format == :fixed, 0))
   }
 
   proof reading.said_by_marks(lines, places, original.format)

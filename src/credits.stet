@@ -20,6 +20,13 @@ pub spec fn of_line(line: [u8], is_fixed: Bool, depth: Int) -> [Credit] {
   of_line(line[if is_spaced { 2 } else { 1 }..], is_fixed, depth + 1)
 }
 
+// A line of the original says nothing if all that it has is no-break spaces. In UTF-8, no other
+// character is made of just their two bytes.
+pub spec fn of_original_line(line: [u8], is_fixed: Bool, depth: Int) -> [Credit] {
+  all = of_line(line, is_fixed, depth)
+  if all.all(credit => credit.byte is 0xc2 | 0xa0) { [] } else { all }
+}
+
 pub spec fn of_body(body: [u8]) -> [Credit] {
   opaque
   body.parts('\n').flat_map(line => of_line(line, true, 0))

@@ -141,7 +141,7 @@ pub spec fn credited(passages: [Passage]) -> [credits.Credit] {
 pub spec fn said(lines: [Text], places: [Place], format: Format) -> [credits.Credit] {
   last = lines.last() else return []
   said(lines[..lines.size - 1], places, format)
-    + credits.of_line(last, format == :fixed, places.get(lines.size - 1)?.added_depth else 0)
+    + credits.of_original_line(last, format == :fixed, places.get(lines.size - 1)?.added_depth else 0)
 }
 
 pub proof fn said_by_marks(lines: [Text], places: [Place], format: Format) {
@@ -149,7 +149,7 @@ pub proof fn said_by_marks(lines: [Text], places: [Place], format: Format) {
 
   claim if places.all(place => place.added_depth == 0) {
     said(lines, places, format)
-      == lines.flat_map(line => credits.of_line(line, format == :fixed, 0))
+      == lines.flat_map(line => credits.of_original_line(line, format == :fixed, 0))
   }
 
   if lines.size > 0 { said_by_marks(lines[..lines.size - 1], places, format) }
