@@ -19,6 +19,8 @@
     didn't choose is quoted.
 11. An introduction that's inside its quotation comes with whatever I quote of that speaker's words.
 12. No introduction changes the depth of any word.
+13. A message gets the same passages and the same reply, whether its blank lines are empty or have
+    no-break spaces.
 
 ## Other rules
 Recipients
@@ -86,4 +88,4 @@ Bodies
   space, even in a script that has none.
 - Omission marks are unquoted, and also mark what's left out at the start and the end. With no
   answers, nothing is quoted or marked. Answers that end at the same place keep the caller's order.
-- The caller's own lines are wrapped but never joined.
+- The caller's own lines are wrapped but never joined. One that has only no-break spaces keeps them.

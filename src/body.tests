@@ -45,6 +45,8 @@ test "an answer keeps its lines, and can't pass for a quotation" {
   expect reply("a", [answer]) == "> a\n\n >5 of them.\n > I agree\n\n    code()\n"
 }
 
+expect reply("a", [Answer { quote: :whole, text: "\u{a0}\nb" }]) == "> a\n\n\u{a0}\nb\n"
+
 test "another kind of quotation isn't run together with the author's answer to it" {
   mark = each("\u{a0}>", "|", "Bob>")
   promise = "{mark} I promise to pay the whole of the bill by Friday, and to send the goods"

@@ -23,6 +23,7 @@ pub spec fn of_line(line: [u8], is_fixed: Bool, depth: Int) -> [Credit] {
 // A line of the original says nothing if all that it has is no-break spaces. In UTF-8, no other
 // character is made of just their two bytes.
 pub spec fn of_original_line(line: [u8], is_fixed: Bool, depth: Int) -> [Credit] {
+  opaque
   all = of_line(line, is_fixed, depth)
   if all.all(credit => credit.byte is 0xc2 | 0xa0) { [] } else { all }
 }

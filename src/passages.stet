@@ -41,7 +41,7 @@ pub fn read(body: Str, format: Format, marks_only: Bool = false) -> List<Passage
     place = places[at]
     line = quote_marks.read(written, format, place.added_depth)
     proof credits.trimmed(line.depth, line.text)
-    proof credits.no_ink(line.depth, [])
+    proof blank_says_nothing(written, format, place.added_depth, line)
     spec earlier = passages
     if line.is_blank() {
       previous = none
@@ -140,8 +140,19 @@ pub spec fn credited(passages: [Passage]) -> [credits.Credit] {
 // What the lines say, each as deep as its marks and its place make it.
 pub spec fn said(lines: [Text], places: [Place], format: Format) -> [credits.Credit] {
   last = lines.last() else return []
-  said(lines[..lines.size - 1], places, format)
-    + credits.of_original_line(last, format == :fixed, places.get(lines.size - 1)?.added_depth else 0)
+  said(lines[..lines.size - 1], places, format) + credits.of_original_line(
+    last,
+    format == :fixed,
+    places.get(lines.size - 1)?.added_depth else 0,
+  )
+}
+
+proof fn blank_says_nothing(written: Str, format: Format, added_depth: Size, line: Line) {
+  require credits.of_text(line.depth, line.text)
+    == credits.of_line(written, format == :fixed, added_depth)
+
+  claim credits.of_original_line(written, format == :fixed, added_depth)
+    == if line.is_blank() { [] } else { credits.of_text(line.depth, line.text) }
 }
 
 pub proof fn said_by_marks(lines: [Text], places: [Place], format: Format) {

@@ -9,6 +9,17 @@ const full = "This line is so long that the next word would not have fitted onto
 
 expect outline(each("", "\n \n", ">\n> > \n")).is_empty()
 
+test "a line is blank only if it has nothing but no-break spaces, spaces and tabs" {
+  format = each(Format.all)
+  expect outline("a \n{each("", ">", ">> ")}\u{a0}\t \u{a0} \nb", format) == ["0 a", "0 b"]
+
+  for code in 0xa1..0x3100 {
+    if code is 0x2028 | 0x2029 { continue }  // These become spaces.
+    text = "\u{a0}{Char(code)}\u{a0}"
+    expect outline(text, format) == ["0 {text}"]
+  }
+}
+
 test "blank lines separate passages" {
   expect read("\na\n\n>\n> b\n>     c\n\n", :fixed) == [
     Passage { depth: 0, text: "a" },
@@ -94,6 +105,8 @@ test "a heading deepens nothing where marks already do" {
 test "a heading needs a date and a subject below its From" {
   expect depths("From: London / To: Paris / Date: 4 May /  / Can I change this?") == "0000"
   expect depths("Date: 4 May / From: Bob / Subject: Van /  / a") == "0000"
+  expect depths("-- Forwarded -- / Subject: Van / Date: 4 May / From: Bob / To: Ann /  / a")
+    == "000000"
   expect depths("From: Bob / Date: 4 May /  / Subject: Van /  / a") == "0000"
   expect depths("From: Bob / Subject: Van / To: Ann / Date: 4 May /  / a") == "00001"
 }

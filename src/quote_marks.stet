@@ -8,7 +8,11 @@ pub type Format = fixed | flowed | flowed_delsp
 
 pub data Line { depth: Size, text: Str }
 
-pub fn Line.is_blank(self) -> Bool { @text.trim().is_empty() }
+pub fn Line.is_blank(self) -> Bool { is_blank(@text) }
+
+// Returns true if a text has only white space and no-break spaces, which Outlook puts on its empty
+// lines. Those are C2 A0 in UTF-8, and no other character is made of just these bytes.
+pub fn is_blank(text: Str) -> Bool { text.bytes.all(b => b.is_space() or b is 0xc2 | 0xa0) }
 
 // Splits a line into its marks and its text. One space after the marks isn't part of the text.
 pub fn read(line: Str, format: Format, added_depth: Size = 0) -> Line {
