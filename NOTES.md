@@ -71,7 +71,8 @@ Bodies
 - A line may still look quoted, if the first thing that shows is `>`, `|`, or letters and a `>`, as in
   `Bob>`. It's quoted whole, and isn't joined or wrapped. Wrapping never makes such a line.
 - Wrapping never makes a heading either. In a reply that has all of a heading's labels, no line is
-  broken just before one, and a `--` or `__` line just above "From:" isn't wrapped.
+  broken just before one or so as to leave only no-break spaces on a line, and a `--` or `__` line just
+  above "From:" isn't wrapped.
 - LF, CR LF and CR end a line. Other control characters apart from tab, and Unicode's line and
   paragraph separators, become spaces. A run of blank lines in a quotation becomes one.
 - In fixed text, a line runs on if the next word would have taken it past 65 columns and its text is

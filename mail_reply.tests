@@ -633,6 +633,7 @@ test "long and hostile threads are answered in full" {
   text = each(
     "From: word\n".repeat(100_000),
     "> From: word\n> Date: 1\n> Subject: 2\n".repeat(30_000) + "\n".repeat(100_000) + "> word",
+    "From: Date: Subject: word" + " \u{a0}".repeat(200_000) + "\n\u{a0}".repeat(100_000),
     "word wrote:\n> word\n".repeat(50_000),
     "> word wrote:\nword\n".repeat(50_000),
     "> a\n> From: b\n> Date: c\n> Subject: d\n\n> word\nword\n".repeat(15_000),

@@ -114,17 +114,22 @@ fn row_starts(text: Str, room: Int, hang: Int, risks_heading: Bool) -> List<Size
     points.retain(at => at == 0 or not headings.begins_with_label(text[at..]))
   }
 
-  var starts = List<Size>(), used = 0
+  // A row of no-break spaces would be read as blank, and could end a heading so that it deepened
+  // the rows below.
+  var starts = List<Size>(), used = 0, needs_word = risks_heading
   for index, start in points {
     piece = text[start..points.get(index + 1) else text.size]
-    if index > 0 and used + unicode.display_width(piece.trim_end()) > room {
+    if index > 0 and not needs_word and used + unicode.display_width(piece.trim_end()) > room {
       starts.push(start)
       used = hang
+      needs_word = risks_heading
     }
 
     used += unicode.display_width(piece)
+    needs_word = needs_word and quote_marks.is_blank(piece)
   }
 
+  if needs_word { _ = starts.pop() }
   starts
 }
 

@@ -72,3 +72,9 @@ test "wrapping never makes a heading" {
   lines: List<Text> = ["--- Forwarded ---", "From:", "Date:", "Subject:"]
   expect write(lines.map(text => Block { depth: 2, text }), 1).starts_with(">> --- Forwarded ---\n")
 }
+
+test "wrapping never ends a heading with a line of no-break spaces" {
+  lines: List<Text> = ["From:", "Date:", "Subject: \u{a0} \u{a0} Van \u{a0}", "\u{a0} \u{a0} a b"]
+  expect write(lines.map(text => Block { depth: 0, text }), 1)
+    == "From:\nDate:\nSubject:\n~ ~ Van ~\n~ ~ a\nb\n".replace("~", "\u{a0}")
+}

@@ -6,6 +6,7 @@ import mail_reply { Answer, Choice, Format, Mailbox, Message, Options, Role }
 table Piece | text: Str {
   blank     | ""
   words     | "Some words."
+  padded    | "\u{a0} Some \u{a0} words. \u{a0}"
   wrote     | "Bob wrote:"
   writes    | "Dan writes:"
   dashes    | "--"
@@ -109,7 +110,10 @@ fn is_quoted(said: [Said], picks: [Pick], at: Int) -> Bool {
   false
 }
 
-fn credited(depth: Int, text: Str) -> List<Text> { text.words().map(word => "{depth}:{word}") }
+// A no-break space isn't a word, and isn't read again if wrapping leaves it alone on a line.
+fn credited(depth: Int, text: Str) -> List<Text> {
+  text.words().filter(word => word != "\u{a0}").map(word => "{depth}:{word}")
+}
 
 test "a thread is read and quoted as the model says" (
   pieces: List<(Marks, Piece)>,
