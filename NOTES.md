@@ -73,6 +73,9 @@ Bodies
 - Wrapping never makes a heading either. In a reply that has all of a heading's labels, no line is
   broken just before one or so as to leave only no-break spaces on a line, and a `--` or `__` line just
   above "From:" isn't wrapped.
+- A quoted line is broken where a choice ends inside it, even with no answer there, unless that would
+  leave only no-break spaces on a line of a heading or an introduction. Such a break just before "From:"
+  can make a heading when the reply is read.
 - LF, CR LF and CR end a line. Other control characters apart from tab, and Unicode's line and
   paragraph separators, become spaces. A run of blank lines in a quotation becomes one.
 - In fixed text, a line runs on if the next word would have taken it past 65 columns and its text is

@@ -628,6 +628,15 @@ test "no-break spaces are kept only on a line that has something else" {
     == spaced("Ann wrote: / > Pay 10~EUR. / > / > Thanks.\n")
 }
 
+test "a choice that ends beside a no-break space doesn't end a heading" {
+  text = spaced("Help! / From: Bob ~ / Sent: 1 / Subject: Van ~ / ~ To: Ann /  / Hello.")
+  answers = [
+    Answer { quote: :whole },
+    Answer { quote: :phrase(each("Bob", "Van", "Van \u{a0} \u{a0}")) },
+  ]
+  expect answered(text, answers) == answered(text, answers[..1])
+}
+
 // As above, each would take minutes if a step took quadratic time.
 test "long and hostile threads are answered in full" {
   text = each(

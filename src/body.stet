@@ -7,6 +7,7 @@ import ./introductions
 import ./passages { Passage }
 import ./plain_text
 import ./problem { Problem }
+import ./quote_marks { is_blank }
 import ./shape
 import ./wrapping { Block, credits_in }
 
@@ -234,8 +235,31 @@ fn add_quotation(edit blocks: List<Block>, original: [Passage], start: Spot, end
     text = passage.text[at.offset..stop]
     proof intended.advanced(original, at, stop)
     spec added += credits.of_text(depth, text)
-    blocks.push(Block { depth, text, is_preformatted: passage.is_preformatted })
+    block = Block { depth, text, is_preformatted: passage.is_preformatted }
+    if at.offset > 0 and passage.role is :introduction | :heading {
+      resume_heading(edit blocks, block)
+    } else {
+      blocks.push(block)
+    }
+
     at = Spot { passage: at.passage + 1 }
+  }
+}
+
+// Adds more of a heading's line that a choice has cut. A piece with only no-break spaces stays with
+// its neighbor, since by itself it would be read as the blank line that ends the heading.
+fn resume_heading(edit blocks: List<Block>, take more: Block) {
+  claim credits_in(blocks) == credits_in(old blocks) + credits.of_text(more.depth, more.text)
+
+  if edit blocks.last() is some(above)
+      and above.depth == more.depth
+      and (is_blank(above.text) or is_blank(more.text)) {
+    proof credits.joined(above.depth, above.text, more.text)
+
+    // allow(slow-guard): each cut comes from a phrase, and finding that has already read the passage.
+    above.text.add(more.text)
+  } else {
+    blocks.push(more)
   }
 }
 
