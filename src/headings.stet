@@ -122,14 +122,6 @@ fn deepen(edit places: [Place], lines: [Line]) {
       }
     }
 
-    invariant every later in 0..at {
-      lines[later].is_blank() or is_below_its_headings(places, lines, later)
-    }
-
-    invariant every later in 0..at {
-      lines[later].is_blank() or is_deepened_only_in_history(places, lines, later)
-    }
-
     if line.is_blank() { continue }
     while open.last() is some(end) and lines[end].depth > line.depth { _ = open.pop() }
     places[at].added_depth = open.size

@@ -36,17 +36,13 @@ fn continued(original: [Passage]) -> List<Bool> {
   claim result.size == original.size
   claim every at, passage in original { result[at] == goes_on(original, at + 1, marks(passage)) }
 
-  // Looking ahead from each introduction would be too slow, so this keeps the marks that can be
-  // seen from here, which no nearer passage has more than. The nearest, and fewest, come last.
+  // Looking ahead from each introduction would be too slow, so this goes backward with a stack.
   var is_continued = List.filled(original.size, false), ahead = List<Size>()
   for at, passage in reverse original {
+    // It has each number of marks that's met from here on before any greater one, the least on top.
     invariant every wanted: Size { ahead.has(wanted) == goes_on(original, at, wanted) }
     invariant every near in 0..ahead.size {
       every far in 0..near { ahead[far] > ahead[near] }
-    }
-
-    invariant every later in at..original.size {
-      is_continued[later] == goes_on(original, later + 1, marks(original[later]))
     }
 
     while ahead.last() is some(next) and next < marks(passage) {

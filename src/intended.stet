@@ -85,11 +85,7 @@ proof fn all_deepened(original: [Passage]) {
 
   claim one_deeper(original) == deepened(passages.credited(original))
 
-  if original.last() is some(last) {
-    all_deepened(original[..original.size - 1])
-    prove credits.of_text(last.depth + 1, last.text)
-      == deepened(credits.of_text(last.depth, last.text))
-  }
+  if original.last() is some(last) { all_deepened(original[..original.size - 1]) }
 }
 
 proof fn in_original(original: [Passage], spot: Spot) {

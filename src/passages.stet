@@ -36,6 +36,7 @@ pub fn read(body: Str, format: Format, marks_only: Bool = false) -> List<Passage
   places = headings.places(lines, format, marks_only)
   var passages = List<Passage>(), in_heading = List<Bool>(), previous: Str? = none
   for at, written in lines {
+    // The passages so far say just what the lines so far do.
     invariant credited(passages) == said(lines[..at], places, format)
 
     place = places[at]
