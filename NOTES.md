@@ -1,5 +1,13 @@
 # Notes
 
+## Open questions
+- Should I be able to copy in someone whom only the original's Bcc names? Cc would break rule 2, and
+  leaving them out would break rule 14. For now, they stay in Bcc if the reply has them there anyway.
+  Otherwise it fails with `would_reveal_blind_copy`, even if the address is one of mine. It doesn't
+  make a new blind copy, which I didn't ask for and rule 8 forbids for mail that came in.
+- Does copying someone in count as allowing them to hear from me, in rule 7? For now it doesn't, even
+  for one of my own addresses: if I got a blind copy, it takes `may_reveal_self` as well.
+
 ## Rules that must always hold
 1. Nobody is listed twice among the recipients, however their address is spelled.
 2. Someone who got a blind copy never shows up in a visible header.
@@ -12,7 +20,7 @@
 7. If a message doesn't show any of my addresses and didn't come through a list, nobody but its author
    hears from me unless I allow it.
 8. A reply to a message that I say I received has no blind copies, and a private one goes only to its
-   Reply-To or From.
+   Reply-To or From, and to those whom I copied in.
 9. Words in the history below a heading are never quoted at the depth of the person who passed them on,
    and rewrapping never changes their depth.
 10. Whatever I quote comes below the introductions that the original gave it, and nothing else that I
@@ -21,6 +29,9 @@
 12. No introduction changes the depth of any word.
 13. A message gets the same passages and the same reply, whether its blank lines are empty or have
     no-break spaces.
+14. Whenever a reply is built, everyone whom I copied in gets it, and so does everyone who would have
+    got it anyway.
+15. Copying people in changes only Cc, and takes out of Bcc only someone who's now in Cc.
 
 ## Other rules
 Recipients
@@ -42,9 +53,13 @@ Recipients
 - `received` only changes the recipients. One of the caller's addresses in From still counts as shown,
   so the message isn't a blind copy, and the reply comes from that address.
 - The caller's own message with nobody else in To is answered to its Reply-To, as a web form needs.
-- If nobody is left for To, Cc moves up. Bcc never does.
-- The caller is a recipient only of a reply to a note to themselves, or if they are the list. It's
-  such a note if From and To both name them, and the reply has nobody else to go to.
+- If nobody is left for To, Cc moves up. Bcc never does, and nor does anyone who's copied in.
+- The caller is a recipient only of a reply to a note to themselves, if they are the list, or if they
+  copy themselves in. It's such a note if From and To both name them, and the reply has nobody else to
+  go to, apart from those who are copied in.
+- Someone who's copied in, isn't hidden and would have been in the reply's Bcc moves to Cc.
+- Every address that's copied in has to be safe, even another spelling of one that the reply has.
+- The list gets a private reply if it's copied in.
 
 Headers
 - Any `=?` in a subject gets a space, even in a harmless one such as "x=?".
