@@ -5,6 +5,7 @@ pub module
 
 import ./src/body
 import ./src/choices
+import ./src/copies
 import ./src/credits
 import ./src/headings
 import ./src/inert { is_inert }
@@ -46,6 +47,7 @@ pub data Options {
   max_references: MaxReferences = 20,
   may_reveal_self: Bool = false,  // Lets a reply from a blind copy go to more than its author.
   received: Bool = false,  // The message came in, so it isn't the caller's own, whatever From says.
+  also_cc: List<Mailbox> = [],  // People to copy in, after anyone who's in Cc anyway.
 }
 
 // The IDs have no angle brackets, and each of the body's lines ends with a line feed. The fields
@@ -173,8 +175,9 @@ pub fn build(
       })
   }
 
-  readers = recipients.select(original, own, kind, options.received)
-  from = sender.select(original, own, kind, readers.to, options.may_reveal_self)
+  anyway = recipients.select(original, own, kind, options.received)
+  readers = copies.add(original, anyway, options.also_cc)
+  from = sender.select(original, own, kind, readers.to + readers.cc, options.may_reveal_self)
   thread = threading.extend(
     original.message_id, original.in_reply_to, original.references, options.max_references,
   )

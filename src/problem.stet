@@ -5,6 +5,7 @@ pub type Problem =
   | no_recipients
   | not_from_a_list
   | would_reveal_self
+  | would_reveal_blind_copy(Text)
   | invalid_address(Text)
   | invalid_message_id(Text)
   | no_such_passages(Int, Int)
@@ -19,6 +20,7 @@ Problem is Shown {
       :no_recipients => "the message names nobody to reply to"
       :not_from_a_list => "the message didn't come through a mailing list"
       :would_reveal_self => "this reply would show that you got a blind copy (see may_reveal_self)"
+      :would_reveal_blind_copy(address) => "{address} got a blind copy, which Cc would show"
       :invalid_address(address) => "{address} isn't a mail address"
       :invalid_message_id(id) => "the message ID {id} can't be written in a header"
       :no_such_passages(first, last) => "the message has no passages from {first} to {last}"

@@ -147,7 +147,7 @@ fn lists_in(mailboxes: [Mailbox], original: Message) -> List<Mailbox> {
   mailboxes.filter(each => each.is_among(list_keys))
 }
 
-fn without(mailboxes: [Mailbox], left_out: Set<Text>) -> List<Mailbox> {
+pub fn without(mailboxes: [Mailbox], left_out: Set<Text>) -> List<Mailbox> {
   mailboxes.filter(each => not each.is_among(left_out))
 }
 
@@ -186,7 +186,7 @@ fn once_each(wanted: Recipients, left_out: Set<Text>) -> Recipients {
 }
 
 // Returns the first mailbox for each address that isn't in `seen`, and adds those addresses to it.
-fn unseen(mailboxes: [Mailbox], edit seen: Set<Text>) -> List<Mailbox> {
+pub fn unseen(mailboxes: [Mailbox], edit seen: Set<Text>) -> List<Mailbox> {
   claim if succeeds { has_no_repeats(result) and are_safe(result) }
   claim if succeeds {
     every each in result {

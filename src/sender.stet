@@ -6,11 +6,12 @@ import ./problem { Problem }
 import ./recipients { Kind }
 
 // Prefers the address that the other side already knows. The name is always the caller's own.
+// `readers` is the reply's To and Cc.
 pub fn select(
   original: Message,
   own: [Mailbox],
   kind: Kind,
-  to: [Mailbox],
+  readers: [Mailbox],
   may_reveal_self: Bool,
 ) -> Mailbox {
   claim if succeeds { mailbox.is_safe(result) }
@@ -28,7 +29,7 @@ pub fn select(
 
   // Only the author of a blind copy gets an answer unasked, and no other reply needs asking for.
   spec only_to_author = kind == :author
-    and every reader in to { has_key(original.from, key(reader.address)) }
+    and every reader in readers { has_key(original.from, key(reader.address)) }
 
   claim if own.size > 0 {
     (fails :would_reveal_self)
@@ -44,7 +45,7 @@ pub fn select(
 
   // The author knows about a blind copy, but anyone else would learn of it from our reply.
   author_keys = keys(original.from)
-  is_private = kind == :author and to.all(reader => reader.is_among(author_keys))
+  is_private = kind == :author and readers.all(reader => reader.is_among(author_keys))
   if is_blind_copy and not is_private and not may_reveal_self { fail Problem.would_reveal_self }
 
   (own.first_where(each => not each.is_among(blind_keys)) else usual).checked()

@@ -1,0 +1,131 @@
+// Copying people in, as a caller sees it.
+import mail_reply { Kind, Mailbox, Message, Options, Reply, build }
+
+const me = Mailbox { address: "help@shop.example" }
+const archive = Mailbox { address: "archive@shop.example" }
+const ann = Mailbox { name: "Ann", address: "ann@example.com" }
+const bob = Mailbox { address: "bob@example.com" }
+const dana = Mailbox { name: "Dana", address: "dana@shop.example" }
+const eve = Mailbox { address: "eve@shop.example" }
+const dev = Mailbox { address: "dev@lists.example" }
+
+const question = Message { from: [ann], to: [me], cc: [bob] }
+
+fn copying(original: Message, kind: Kind, also_cc: [Mailbox], received: Bool = false) -> Reply {
+  build(original, [me], kind, [], Options { also_cc, received })
+}
+
+fn readers(reply: Reply) -> List<List<Mailbox>> { [reply.to, reply.cc, reply.bcc] }
+
+fn cc_header(reply: Reply) -> Text? {
+  reply.headers().first_where(header => header.name == "Cc").map(header => header.value)
+}
+
+test "a private reply also goes to someone who's copied in" {
+  reply = copying(question, :author, [dana], received: each(false, true))
+  expect reply.to == [ann] and reply.recipients() == [ann, dana]
+  expect cc_header(reply) == "Dana <dana@shop.example>"
+}
+
+test "those who are copied in come last in Cc, in the caller's order" {
+  reply = copying(question, :all, [eve, dana])
+  expect reply.to == [ann]
+  expect cc_header(reply) == "bob@example.com, eve@shop.example, Dana <dana@shop.example>"
+}
+
+test "Mail-Followup-To doesn't keep them out" {
+  expect readers(copying(Message { ..question, followup_to: [bob] }, :all, [dana]))
+    == [[bob], [dana], []]
+}
+
+test "a reply to the list also goes to them" {
+  original = Message { from: [ann], to: [dev], list_post: dev }
+  expect readers(copying(original, :list, [dana])) == [[dev], [dana], []]
+}
+
+test "one of our own addresses can be copied in" {
+  reply = build(question, [me, archive], :author, [], Options { also_cc: [archive] })
+  expect reply.from == me and readers(reply) == [[ann], [archive], []]
+}
+
+test "their names are written like any other recipient's" {
+  expect cc_header(copying(question, :author, [Mailbox { ..dana, name: "Lee, Dana" }]))
+    == `"Lee, Dana" <dana@shop.example>`
+  expect cc_header(copying(question, :author, [Mailbox { ..dana, name: "=?x\r\nBcc: spy" }]))
+    == `"= ?x Bcc: spy" <dana@shop.example>`
+}
+
+test "an unsafe address is refused, even as another spelling of one that the reply has" {
+  address = each("warehouse", "", "dana@shop.example\r\nBcc: spy@y.test", "ann@example.com\n")
+  expect copying(question, :author, [dana, Mailbox { address }]) fails :invalid_address(address)
+}
+
+test "they don't make up for having nobody to reply to" {
+  original = Message { from: [me], to: [dev], list_post: dev }
+  expect copying(original, :author, []) fails :no_recipients
+  expect copying(original, :author, [
+    each(dana, Mailbox { address: "warehouse" }),
+  ]) fails :no_recipients
+}
+
+test "they don't move up to an empty To, or keep anyone else from doing so" {
+  expect readers(copying(Message { from: [me], bcc: [bob] }, :all, [dana])) == [[], [dana], [bob]]
+  expect readers(copying(Message { from: [me], cc: [bob] }, :all, [dana])) == [[bob], [dana], []]
+}
+
+test "a note to oneself is still answered to oneself" {
+  expect readers(copying(Message { from: [me], to: [me] }, :author, [me, dana]))
+    == [[me], [dana], []]
+}
+
+fn shouted(person: Mailbox) -> Mailbox {
+  Mailbox { name: "Again", address: person.address.upper_ascii() }
+}
+
+test "someone who's already listed keeps their first place, spelling and name" {
+  expect readers(copying(question, :all, [shouted(ann), dana, shouted(bob), shouted(dana)]))
+    == [[ann], [bob, dana], []]
+}
+
+test "someone hidden stays in Bcc, if the reply has them there" {
+  original = Message { from: [me], to: [ann], bcc: [dana, bob] }
+  expect readers(copying(original, :all, [shouted(dana), eve])) == [[ann], [eve], [dana, bob]]
+}
+
+test "someone hidden can't be copied in otherwise, even if we may reveal ourselves" {
+  original = Message { ..question, bcc: [dana, archive], list_post: dev }
+  hidden = shouted(each(dana, archive))
+  options = Options { also_cc: [eve, hidden], received: each(false, true), may_reveal_self: true }
+  expect build(
+    original,
+    [me, archive],
+    each(Kind.author, :all, :list),
+    [],
+    options,
+  ) fails :would_reveal_blind_copy(hidden.address)
+}
+
+test "someone in Bcc whom a visible header names too isn't hidden, and moves to Cc" {
+  original = Message { from: [me], to: [ann], cc: [dana], bcc: [dana, bob], followup_to: [ann] }
+  expect readers(copying(original, :all, [])) == [[ann], [], [dana, bob]]
+  expect readers(copying(original, :all, [dana])) == [[ann], [dana], [bob]]
+}
+
+test "if we got a blind copy, we have to agree before we copy in anyone but its author" {
+  original = Message { from: [ann], to: [bob], bcc: each([me], List<Mailbox>()) }
+  copied = each(bob, dana, archive)
+  options = Options { also_cc: [copied] }
+  expect build(original, [me, archive], :author, [], options) fails :would_reveal_self
+  expect build(original, [me, archive], :author, [], Options { ..options, may_reveal_self: true })
+      .recipients()
+    == [ann, copied]
+  expect copying(original, :author, [ann]).recipients() == [ann]
+}
+
+// This would take minutes if a step took quadratic time.
+test "a large crowd is copied in" {
+  crowd = List.filled_by(60_000, number => Mailbox { address: "{number}@x.test" })
+  original = Message { from: [me], to: [ann], cc: crowd[..20_000], bcc: crowd[40_000..] }
+  expect readers(copying(original, :all, crowd + crowd))
+    == [[ann], crowd[..40_000], crowd[40_000..]]
+}
