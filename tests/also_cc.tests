@@ -129,3 +129,100 @@ test "a large crowd is copied in" {
   expect readers(copying(original, :all, crowd + crowd))
     == [[ann], crowd[..40_000], crowd[40_000..]]
 }
+
+// With few people and two spellings of each, generated headers and copies often overlap.
+type Person = help | archive | ann | bob | dana
+type Place = from | reply_to | to | cc | bcc | followup_to | list_post | also_cc
+type Entry { place: Place, person: Person, is_shouted: Bool = false }
+
+fn named_in(entries: [Entry], place: Place) -> List<Mailbox> {
+  entries.filter(entry => entry.place == place).map(entry => {
+    plain = Mailbox { address: "{entry.person.name}@shop.example" }
+    if entry.is_shouted { shouted(plain) } else { plain }
+  })
+}
+
+fn lists(mailboxes: [Mailbox], person: Mailbox) -> Bool {
+  mailboxes.any(each => each.address.lower_ascii() == person.address.lower_ascii())
+}
+
+// Compares a reply with what the ticket and NOTES.md make of the one that has nobody copied in.
+fn expect_modeled(entries: [Entry], kind: Kind, plain: Options) {
+  original = Message {
+    from: named_in(entries, :from),
+    reply_to: named_in(entries, :reply_to),
+    to: named_in(entries, :to),
+    cc: named_in(entries, :cc),
+    bcc: named_in(entries, :bcc),
+    followup_to: named_in(entries, :followup_to),
+    list_post: named_in(entries, :list_post).first().map(list => list),
+    subject: "Order 7",
+    message_id: "2@x.test",
+  }
+
+  own = [me, archive]
+  options = Options { ..plain, also_cc: named_in(entries, :also_cc) }
+  anyway = build(original, own, kind, [], plain) catch problem {
+    _ = build(original, own, kind, [], options) catch e {
+      expect e == problem or (problem == :would_reveal_self and e is :would_reveal_blind_copy(_))
+      return
+    }
+
+    panic("copying someone in got past a failure")
+  }
+
+  visible = [Place.from, :reply_to, :to, :cc, :followup_to].flat_map(
+    place => named_in(entries, place)
+  ) + named_in(entries, :list_post).first_items(1)
+
+  var cc = copy anyway.cc, bcc = copy anyway.bcc
+  for copied in options.also_cc {
+    if lists(original.bcc, copied) and not lists(visible, copied) {
+      if lists(bcc, copied) { continue }
+      expect build(original, own, kind, [], options) fails :would_reveal_blind_copy(copied.address)
+      return
+    }
+
+    if not lists(anyway.to + cc, copied) { cc.push(copied) }
+    bcc.retain(reader => not lists([copied], reader))
+  }
+
+  got_blind_copy = not own.any(each => lists(visible, each))
+    and (original.list_post is none or own.any(each => lists(original.bcc, each)))
+  if got_blind_copy
+      and not plain.may_reveal_self
+      and cc.any(each => not lists(original.from, each)) {
+    expect build(original, own, kind, [], options) fails :would_reveal_self
+    return
+  }
+
+  reply = build(original, own, kind, [], options)
+  expect readers(reply) == [anyway.to, cc, bcc]
+  expect reply.headers().filter(header => header.name != "Cc")
+    == anyway.headers().filter(header => header.name != "Cc")
+  expect reply.body == anyway.body
+}
+
+test "copying people in matches a model" (entries: List<Entry>, kind: Kind) {
+  options = Options {
+    opening: "Hi,",
+    received: each(false, true),
+    may_reveal_self: each(false, true),
+  }
+
+  expect_modeled(entries, kind, options)
+}
+
+// Generated messages are crowded, so they seldom hide anyone.
+test "copying one person in matches the model, for an author and any two more names" {
+  options = Options { received: each(false, true) }
+  kind = each(Kind.author, :all, :list)
+  author = Entry { place: :from, person: each(Person.help, :ann) }
+  copied = Entry { place: :also_cc, person: each(Person.archive, :ann, :dana), is_shouted: true }
+  entries = Place.all.flat_map(place => Person.all.map(person => Entry { place, person }))
+  for at, first in entries {
+    for second in entries[at..] {
+      expect_modeled([author, first, second, copied], kind, options)
+    }
+  }
+}
