@@ -94,7 +94,8 @@ pub fn build(
   answers: [Answer],
   options: Options = Options {},
 ) -> Reply fails Problem {
-  claim if succeeds { result.to.size + result.bcc.size > 0 }
+  claim if succeeds { result.to.size + result.cc.size + result.bcc.size > 0 }
+  claim if succeeds and options.also_cc.is_empty() { result.to.size + result.bcc.size > 0 }
   claim if succeeds { mailbox.has_no_repeats(result.to + result.cc + result.bcc) }
   claim if succeeds {
     every reader in result.to + result.cc { not message.is_hidden(original, reader.address) }
@@ -134,7 +135,21 @@ pub fn build(
   }
 
   claim if succeeds {
-    recipients.is_contained(original, own, kind, options.received, result.to, result.cc, result.bcc)
+    recipients.is_contained(
+      original, own, kind, options.received, options.also_cc, result.to, result.cc, result.bcc,
+    )
+  }
+
+  // Everyone who's copied in gets the reply, as well as those who would anyway.
+  claim if succeeds {
+    every copied in options.also_cc {
+      mailbox.has_key(result.to + result.cc + result.bcc, mailbox.key(copied.address))
+    }
+  }
+
+  claim if succeeds {
+    recipients.select(original, own, kind, options.received) returns usual
+      and copies.is_added(original, usual, options.also_cc, result.to, result.cc, result.bcc)
   }
 
   // Mail that came in can't have our reply sent to its Bcc, or a private one to its other readers.
@@ -143,6 +158,7 @@ pub fn build(
     every reader in result.to + result.cc {
       mailbox.has_key(original.reply_to, mailbox.key(reader.address))
         or mailbox.has_key(original.from, mailbox.key(reader.address))
+        or mailbox.has_key(options.also_cc, mailbox.key(reader.address))
     }
   }
 

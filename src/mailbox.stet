@@ -158,3 +158,20 @@ pub spec fn has_no_repeats(mailboxes: [Mailbox]) -> Bool {
     }
   }
 }
+
+// Says which addresses two lists have once they're joined, and when none of them is repeated.
+pub proof fn joined(first: [Mailbox], second: [Mailbox]) {
+  claim every wanted: Text {
+    has_key(first + second, wanted) == (has_key(first, wanted) or has_key(second, wanted))
+  }
+
+  claim if has_no_repeats(first + second) { has_no_repeats(first) }
+  claim if has_no_repeats(first)
+      and has_no_repeats(second)
+      and every each in second { not has_key(first, key(each.address)) } {
+    has_no_repeats(first + second)
+  }
+
+  prove every at in 0..first.size { (first + second)[at] == first[at] }
+  prove every at in 0..second.size { (first + second)[first.size + at] == second[at] }
+}

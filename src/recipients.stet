@@ -30,7 +30,7 @@ pub fn select(original: Message, own: [Mailbox], kind: Kind, received: Bool) -> 
   }
 
   claim if succeeds {
-    is_contained(original, own, kind, received, result.to, result.cc, result.bcc)
+    is_contained(original, own, kind, received, [], result.to, result.cc, result.bcc)
   }
 
   claim if succeeds and received { reaches_reply_to(original, own, kind, result.to) }
@@ -187,7 +187,10 @@ fn once_each(wanted: Recipients, left_out: Set<Text>) -> Recipients {
 
 // Returns the first mailbox for each address that isn't in `seen`, and adds those addresses to it.
 pub fn unseen(mailboxes: [Mailbox], edit seen: Set<Text>) -> List<Mailbox> {
-  claim if succeeds { has_no_repeats(result) and are_safe(result) }
+  claim if succeeds {
+    has_no_repeats(result) and are_safe(result) and result.size <= mailboxes.size
+  }
+
   claim if succeeds {
     every each in result {
       has_key(mailboxes, key(each.address)) and not (old seen).has(key(each.address))
@@ -212,23 +215,26 @@ pub fn unseen(mailboxes: [Mailbox], edit seen: Set<Text>) -> List<Mailbox> {
   kept
 }
 
-// Whether a reply stays among those it's meant for. A private one has no copies, and only reaches
-// the other side of the conversation. One to the list goes nowhere else. Only the author of a
-// message writes to its blind copies.
+// Whether a reply stays among those it's meant for. Apart from the copies in `also_cc`, a private
+// one only reaches the other side of the conversation, and one to the list goes nowhere else. Only
+// the author of a message writes to its blind copies.
 pub spec fn is_contained(
   original: Message,
   own: [Mailbox],
   kind: Kind,
   received: Bool,
+  also_cc: [Mailbox],
   to: [Mailbox],
   cc: [Mailbox],
   bcc: [Mailbox],
 ) -> Bool {
   match kind {
-    :author => cc.size == 0 and bcc.size == 0 and every reader in to {
+    :author => are_from(cc, also_cc) and bcc.size == 0 and every reader in to {
       is_correspondent(original, is_ours(original, own, received), key(reader.address))
     }
-    :list => cc.size == 0 and bcc.size == 0 and every reader in to { is_list(original, reader) }
+    :list => are_from(cc, also_cc)
+      and bcc.size == 0
+      and every reader in to { is_list(original, reader) }
     :all => bcc.size == 0 or (is_ours(original, own, received) and are_from(bcc, original.bcc))
   }
 }
@@ -260,7 +266,7 @@ spec fn is_ours(original: Message, own: [Mailbox], received: Bool) -> Bool {
   }
 }
 
-spec fn are_from(kept: [Mailbox], wanted: [Mailbox]) -> Bool {
+pub spec fn are_from(kept: [Mailbox], wanted: [Mailbox]) -> Bool {
   every each in kept { has_key(wanted, key(each.address)) }
 }
 
