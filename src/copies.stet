@@ -31,6 +31,7 @@ pub fn add(original: Message, take anyway: Recipients, also_cc: [Mailbox]) -> Re
   wanted = without(also_cc, hidden)
   var seen = keys(listed)
   added = unseen(wanted, edit seen)
+
   proof mailbox.joined(anyway.to, anyway.cc)
   proof mailbox.joined(anyway.cc, added)
   proof mailbox.joined(listed, anyway.bcc)

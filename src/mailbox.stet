@@ -171,7 +171,4 @@ pub proof fn joined(first: [Mailbox], second: [Mailbox]) {
       and every each in second { not has_key(first, key(each.address)) } {
     has_no_repeats(first + second)
   }
-
-  prove every at in 0..first.size { (first + second)[at] == first[at] }
-  prove every at in 0..second.size { (first + second)[first.size + at] == second[at] }
 }
