@@ -111,3 +111,123 @@ The wrong speaker, in cases that it gives
 
 Subjects
 - Prefixes still pile up behind `Antwort:`, `答覆:` and `[EXTERNAL]:`.
+
+## 8 January 2027, second review, at 27cc062
+The code is as it was for the review above, so its four bugs are still open. This one looked elsewhere,
+through a separate package that isn't committed. README.md's example, run there, prints what it shows.
+- 12,000 random names and addresses. Python's mail library read the Cc of the 6,530 that were accepted, and
+  found just the right addresses apart from the domains of bug 2.
+- 69,087 domains with one non-ASCII character, each beside its ASCII form from Python's `idna`. Every pair
+  was listed once.
+- 6,000 threads with known speakers, in three styles. Some of each was quoted, and that reply was answered
+  in turn. This found bug 1, and the first bug above again.
+- Narrow and wide replies given back, Apple Mail's forwards, web forms, patches, Japanese flowed text, and
+  the extremes of `width`, `max_references` and passage numbers.
+- 18 more kinds of large input, such as 400,000 combining marks in an address, a name, a subject or a body,
+  and phrases of 20,000 words that nearly match everywhere. None took a second.
+
+The defaults are as above. To *answer a reply again* is to make its body that of a message from Help, as
+when a colleague who was copied in answers it.
+
+### Bugs, worst first
+**1. Leaving words out of an Apple Mail thread gives Bob's words to Dan in the next reply.** There's no
+heading here, unlike in the first bug above. Ann's body is:
+```text
+Dan wrote:
+> No refunds.
+
+But see this.
+
+> Bob wrote:
+> Let me check.
+>> Carol wrote:
+>> Can Ann have one?
+> I approve the refund.
+```
+Quote the phrases "No refunds.", "Can Ann have one?" and "I approve the refund.". Answer that reply again,
+and quote "I approve the refund.". It should come below "Bob wrote:" (SPEC.md: "nobody is credited with
+another person's words"), as it does if the first reply quotes `:whole`. It gave:
+```text
+Help wrote:
+> Ann wrote:
+>> Dan wrote:
+[...]
+>>> I approve the refund.
+```
+README.md warns of mail in which a deeper quotation comes before a speaker's first words. But Ann's mail is
+within that limit, and it's our own reply that isn't.
+
+**2. A domain with a stray dot is accepted, and makes a Cc header that isn't valid.** Reply to the author, and
+copy in Dana at `dana@shop..example` or `dana@.shop.example`. The ticket says that an address that can't
+safely go in a header fails with `invalid_address`, and neither RFC 5322 nor SMTP allows these. The reply is
+built, with `Cc: Dana <dana@shop..example>`. Once it's sent, Python's mail library reads that header as the
+one address `Dana`. So the slip isn't reported, and Dana can't get the reply.
+
+The same goes for the header with `dana@shop.example.`, which NOTES.md takes for a spelling of her address.
+If Ann's Cc has that spelling, and I reply to all and copy in the correct one, only Ann's is kept, both in Cc
+and in `recipients()`. The reply should have an address for Dana that a mail parser finds.
+
+**3. Our wrapping starts a signature, and `:latest` then drops the rest of the answer.** Answer any message
+with this text:
+```text
+Please sign your name on the line here, and then send it back: ____________________
+
+We need it by Friday.
+```
+The reply puts the 20 underscores on a line of their own. Answer it again with `:latest`, which README.md says
+is "what the author newly wrote". The deadline should be quoted, since the author wrote no signature, and it
+is if the first reply has `width: 100`. It ended:
+```text
+> Please sign your name on the line here, and then send it back:
+[...]
+```
+A dash before a long link, as in `… set up for you -- https://…`, does the same when `--` is left alone on a line.
+
+**4. With another `width`, our wrapping cuts the speaker's name off an introduction.** The message is from Ann
+Margaret Lee, its `date` is "Friday, 8 January 2027 at 10:00 UTC", and its body is "I will sue.". Quote
+`:whole` with `width: 60`. Answer that reply again, and quote "I will sue.". It should come below her name
+(NOTES.md, rule 10), as it does with the default width. It gave:
+```text
+Help wrote:
+[...]
+> wrote:
+>> I will sue.
+```
+With `width: 100`, a quoted introduction of 103 characters lost its name in the same way. At the default
+width, so did "On Monday, Bob Smith wrote:" after an answer to the phrase "Smith".
+
+### For the owner to decide
+These follow the written rules or look deliberate, but could hurt a user. Each was run.
+
+The wrong speaker in a first reply, in cases that README.md's list of limits doesn't give
+- **A message below a heading that begins with a quotation.** Ann passes on Bob's message below an Outlook
+  heading. It begins with `> On 4 Jan, Carol wrote:` and Carol's words, as Apple Mail writes it, and then
+  has "I approve the refund.". Quoting that gives `Ann wrote:`, `[...]`, `> I approve the refund.`, with no
+  sign of Bob. `:latest` takes his words for Ann's too. This follows README.md's "a heading deepens nothing
+  if the next text has more marks", but goes against rule 9 of NOTES.md. The same text could be Ann's own
+  answer below Bob's marked words, so one reading has to lose. tests/speakers.tests never writes it.
+- **Apple Mail's forwards.** After "Begin forwarded message:", the lines `> From: Bob`, `> Subject:` and
+  `> Date:` are no heading, so Bob is never named with his words. If Ann quoted Carol further up, they come
+  below "Carol wrote:".
+- **Web forms.** The message is from my own address, with Ann in Reply-To, and I set `received`. The reply
+  goes to Ann, but has "Help wrote:" above her complaint, unless I set `attribution`.
+- **Mail from an mbox file.** Ann's own ">From now on I will not pay." is quoted as the words of whoever she
+  last introduced.
+
+Recipients
+- A sender can keep out someone whom I copy in. If Reply-To or Cc has `ſales@shop.example`, with a long s, and
+  I copy in `sales@shop.example`, only the first gets the reply. They count as differing only in case, though
+  a host needn't agree. Delivering to my spelling would be safer.
+- If `list_post` keeps the query of its `mailto:`, as in `dev@lists.example?subject=hi`, the list isn't
+  recognized in Reply-To, and a private reply goes to the list. The field's comment only says to take off
+  "mailto:".
+- If the list is one of my own addresses and is in To, my private reply comes from the list, even though Cc
+  names my personal address.
+
+Bodies
+- An introduction brings its whole paragraph. Ann writes "My PIN is 1234. Here is what Bob wrote:", and I
+  quote only Bob's words. Her PIN is quoted too, and goes to anyone whom I copied in.
+- A Japanese paragraph of about 400 characters in `:flowed_delsp` is joined and never wrapped. That made a line
+  of 1,238 bytes, and mail allows 998 unless the body is encoded, which README.md doesn't ask for.
+- A patch in fixed text is garbled if a line is long. A removed line of 73 characters and the added line
+  below it were joined and rewrapped, giving `> n) +static long frobnicate(void)`.
