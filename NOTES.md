@@ -1,12 +1,7 @@
 # Notes
 
 ## Open questions
-- Should I be able to copy in someone whom only the original's Bcc names? Cc would break rule 2, and
-  leaving them out would break rule 14. For now, they stay in Bcc if the reply has them there anyway.
-  Otherwise it fails with `would_reveal_blind_copy`, even if the address is one of mine. It doesn't
-  make a new blind copy, which I didn't ask for and rule 8 forbids for mail that came in.
-- Does copying someone in count as allowing them to hear from me, in rule 7? For now it doesn't, even
-  for one of my own addresses: if I got a blind copy, it takes `may_reveal_self` as well.
+There are none.
 
 ## Rules that must always hold
 1. Nobody is listed twice among the recipients, however their address is spelled.
@@ -22,7 +17,8 @@
 8. A reply to a message that I say I received has no blind copies, and a private one goes only to its
    Reply-To or From, and to those whom I copied in.
 9. Words in the history below a heading are never quoted at the depth of the person who passed them on,
-   and rewrapping never changes their depth.
+   and rewrapping never changes their depth. A heading deepens nothing, though, if the next text has more
+   marks, even if the marks stop further down.
 10. Whatever I quote comes below the introductions that the original gave it, and nothing else that I
     didn't choose is quoted.
 11. An introduction that's inside its quotation comes with whatever I quote of that speaker's words.
@@ -48,6 +44,7 @@ Recipients
   it's converted, as a wide comma would.
 - A repeated address keeps its first spelling and name, and its first place in the order To, Cc, Bcc.
 - Reply-To takes the author's place even in a reply to all. It's ignored if it only names the caller.
+- A Mail-Followup-To that only names the caller is ignored too.
 - A message is the caller's own if From has one of their addresses, other than the list in `list_post`,
   and they don't set `received`.
 - `received` only changes the recipients. One of the caller's addresses in From still counts as shown,
@@ -60,6 +57,8 @@ Recipients
 - Someone who's copied in, isn't hidden and would have been in the reply's Bcc moves to Cc.
 - Every address that's copied in has to be safe, even another spelling of one that the reply has.
 - The list gets a private reply if it's copied in.
+- Copying someone in never makes a new blind copy. Nor does it allow them to hear from a caller who got
+  one, even if the address is the caller's own: that takes `may_reveal_self` as well.
 
 Headers
 - Any `=?` in a subject gets a space, even in a harmless one such as "x=?".
