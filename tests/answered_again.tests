@@ -1,0 +1,46 @@
+// Answers our own replies, as a colleague who was copied in would, and checks who is named.
+
+import mail_reply { Answer, Mailbox, Message, Options }
+import /src/threads { slashed }
+
+// Answers a body that has " / " between its lines, or line feeds.
+fn reply(author: Str, body: Str, answers: [Answer], options: Options = Options {}) -> Text {
+  from = [Mailbox { name: author, address: "author@x.test" }]
+  original = Message { from, body: slashed(body) }
+  mail_reply.build(original, [Mailbox { address: "me@x.test" }], :author, answers, options).body
+}
+
+fn quoting(phrase: Str) -> List<Answer> { [Answer { quote: :phrase(phrase) }] }
+
+fn lines(text: Str) -> Text { slashed(text) + "\n" }
+
+const refund = """
+  Carol wrote:
+  > No refunds.
+
+  But see below.
+
+  From: Bob
+  Sent: Monday
+  Subject: Refund
+
+  I approve the refund.
+  """
+
+test "a name that a reply brought from a heading still introduces its speaker's words" {
+  first = reply("Ann", refund, quoting("No refunds.") + quoting("I approve the refund."))
+  expect first == lines(
+    "Ann wrote: / > Carol wrote: / >> No refunds. / [...] / > From: Bob / [...] / >> I approve the refund."
+  )
+
+  expect reply("Help", first, quoting("I approve the refund.")) == lines(
+    "Help wrote: / > Ann wrote: / [...] / >> From: Bob / [...] / >>> I approve the refund."
+  )
+}
+
+test "so do the names from a longer history" {
+  first = "Ann wrote: / [...] / > From: Bob / [...] / >> From: Carol / [...] / >>> Ship on Friday."
+  expect reply("Help", first, quoting("Ship on Friday.")) == lines(
+    "Help wrote: / > Ann wrote: / [...] / >> From: Bob / [...] / >>> From: Carol / [...] / >>>> Ship on Friday."
+  )
+}
