@@ -3,11 +3,13 @@
 import mail_reply { Answer, Mailbox, Message, Options }
 import /src/threads { slashed }
 
+const me = Mailbox { address: "me@x.test" }
+
 // Answers a body that has " / " between its lines, or line feeds.
 fn reply(author: Str, body: Str, answers: [Answer], options: Options = Options {}) -> Text {
   from = [Mailbox { name: author, address: "author@x.test" }]
   original = Message { from, body: slashed(body) }
-  mail_reply.build(original, [Mailbox { address: "me@x.test" }], :author, answers, options).body
+  mail_reply.build(original, [me], :author, answers, options).body
 }
 
 fn quoting(phrase: Str) -> List<Answer> { [Answer { quote: :phrase(phrase) }] }
@@ -43,4 +45,22 @@ test "so do the names from a longer history" {
   expect reply("Help", first, quoting("Ship on Friday.")) == lines(
     "Help wrote: / > Ann wrote: / [...] / >> From: Bob / [...] / >>> From: Carol / [...] / >>>> Ship on Friday."
   )
+}
+
+test "a name from a heading lasts at any width, however much of the heading was quoted" {
+  name = "Bob Featherstonehaugh <bob@x.test>"
+  answers = each(quoting("I approve the refund."), [Answer { quote: :whole }])
+  for width in 20..=100 {
+    first = reply("Ann", refund.replace("Bob", name), answers, Options { width })
+    expect reply("Help", first, quoting("approve"))
+      == lines("Help wrote: / > Ann wrote: / [...] / >> From: {name} / [...] / >>> approve / [...]")
+  }
+}
+
+test "it lasts if flowed text had run the heading's lines together" {
+  body = "See below.\n\nFrom: Bob{each("", " ")}\nSent: Monday{each("", " ")}\nSubject: Van\n\nYes."
+  from = [Mailbox { address: "ann@x.test" }]
+  answers = each(quoting("Yes."), [Answer { quote: :whole }])
+  first = mail_reply.build(Message { from, body, format: :flowed }, [me], :author, answers).body
+  expect reply("Help", first, quoting("Yes.")).contains("\n>> From: Bob")
 }

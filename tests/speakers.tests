@@ -1,7 +1,7 @@
 // Writes threads as mail clients do, so that it's known who said what, and checks whom a reply
 // names. It knows nothing of the rules by which a thread is read.
 
-import mail_reply { Answer, Format, Mailbox, Message }
+import mail_reply { Answer, Format, Mailbox, Message, Options }
 
 // Where a client names the author of the message that it quotes.
 type Style = above | inside | heading
@@ -47,24 +47,77 @@ fn marked(lines: [Text]) -> List<Text> {
   lines.map(line => if line.starts_with(">") { ">{line}" } else { "> {line}" })
 }
 
+fn thread(turns: [Turn], format: Format) -> Message {
+  from = [Mailbox { name: "Speaker0", address: "ann@x.test" }]
+  Message { from, body: written(turns, 0).join("\n"), format }
+}
+
+fn reply(original: Message, answers: [Answer], options: Options = Options {}) -> Text {
+  mail_reply.build(original, [Mailbox { address: "me@x.test" }], :author, answers, options).body
+}
+
+// Quotes a speaker's words, in a thread that has had this many more replies since it was written.
+fn expect_named(original: Message, words: Str, speaker: Int, replies: Int) {
+  (above, below) = reply(original, [Answer { quote: :phrase(words) }])
+    .cut_text("\n{">".repeat(speaker + replies + 1)} {words}\n")
+
+  expect below is "" | "[...]\n"
+  expect above.replace("\n", " ").words().filter(word => word.starts_with("Speaker")).join(" ")
+    == List.filled_by(speaker + 1, at => "Speaker{at}").join(" ")
+}
+
 test "quoted words come below their speaker and those who passed them on, and nobody else" (
   drawn: List<Turn>,
   format: Format,
 ) {
   turns = readable(drawn.first_items(6))
-  body = written(turns, 0).join("\n")
-  original = Message { from: [Mailbox { name: "Speaker0", address: "ann@x.test" }], body, format }
-
+  original = thread(turns, format)
   for speaker in 0..=turns.size {
     for words in ["First of {speaker}.", "Last of {speaker}."] {
-      if not body.contains(words) { continue }
-      answers = [Answer { quote: :phrase(words) }]
-      reply = mail_reply.build(original, [Mailbox { address: "me@x.test" }], :author, answers)
-      (above, below) = reply.body.cut_text("\n{">".repeat(speaker + 1)} {words}\n")
+      if original.body.contains(words) { expect_named(original, words, speaker, 0) }
+    }
+  }
+}
 
-      expect below is "" | "[...]\n"
-      expect above.replace("\n", " ").words().filter(word => word.starts_with("Speaker")).join(" ")
-        == List.filled_by(speaker + 1, at => "Speaker{at}").join(" ")
+// Something else that a reply quotes: a passage, or just its last word.
+data Extra { number: u8, is_last_word: Bool, has_answer: Bool }
+
+fn answers_to(original: Message, extras: [Extra]) -> List<Answer> {
+  passages = mail_reply.passages(original)
+  extras.map(extra => {
+    number = extra.number % passages.size
+    last_word = passages[number].text.cut_last(' ').1
+    Answer {
+      quote: if extra.is_last_word and last_word is some(word) {
+        :phrase_in(number, word)
+      } else {
+        :passage(number)
+      },
+      text: if extra.has_answer { "Noted." } else { "" },
+    }
+  })
+}
+
+test "so they do when our replies are answered again, whatever else those quoted" (
+  drawn: List<Turn>,
+  extras: (List<Extra>, List<Extra>),
+) {
+  // Leaving words out can take a thread beyond README.md's limits on inside introductions.
+  turns = readable(drawn.filter(turn => turn.style != :inside).first_items(5))
+  options = Options { omission_mark: each("[...]", "(some was cut)") }
+  for speaker in 0..=turns.size {
+    for words in ["First of {speaker}.", "Last of {speaker}."] {
+      var latest = thread(turns, :fixed)
+      if not latest.body.contains(words) { continue }
+      for earlier, others in [extras.0.first_items(4), extras.1.first_items(4)] {
+        answers = answers_to(latest, others) + [Answer { quote: :phrase(words) }]
+        latest = Message {
+          from: [Mailbox { address: "help@x.test" }],
+          body: reply(latest, answers, options),
+        }
+
+        expect_named(latest, words, speaker, earlier + 1)
+      }
     }
   }
 }
