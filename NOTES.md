@@ -28,6 +28,8 @@ There are none.
 14. Whenever a reply is built, everyone whom I copied in gets it, and so does everyone who would have
     got it anyway.
 15. Copying people in changes only Cc, and takes out of Bcc only someone who's now in Cc.
+16. When my reply is answered again, a name that it brought from a heading still introduces its speaker's
+    words.
 
 ## Other rules
 Recipients
@@ -79,7 +81,8 @@ Bodies
 - An introduction isn't inside its quotation if no later text has as many marks. The levels that headings
   add aren't marks. Quoting part of an inside introduction doesn't bring the rest of it.
 - No line is joined on after "wrote:" or "writes:", even in a heading.
-- `marks_only` leaves signatures, and introductions that end with "wrote:" or "writes:".
+- `marks_only` leaves signatures, and introductions that end with "wrote:" or "writes:". It turns cut
+  headings off too.
 - `history_too_deep` counts only the levels that headings add. It also covers an introduction that's
   quoted without being chosen.
 - A line may still look quoted, if the first thing that shows is `>`, `|`, or letters and a `>`, as in
@@ -101,6 +104,7 @@ Bodies
   answer's line, though a client that takes an indented `>` for a mark still shows it as quoted.
 - Lines only break at spaces, so a link, or text in a script without spaces, may pass the width. So
   may a line whose marks and indent take up over half of it.
+- A heading's "From:" line is wrapped at 65 columns if `width` is less, so that it's joined when it's read.
 - A phrase is matched with its case and without quote marks, even inside a word, and is then widened to
   whole words. So "Order 7" is ambiguous beside "Order 71". A line break in fixed text counts as a
   space, even in a script that has none.

@@ -2,6 +2,7 @@
 
 import ./choices { Choice, Index, Spot }
 import ./credits
+import ./headings
 import ./intended
 import ./introductions
 import ./passages { Passage }
@@ -235,7 +236,8 @@ fn add_quotation(edit blocks: List<Block>, original: [Passage], start: Spot, end
     text = passage.text[at.offset..stop]
     proof intended.advanced(original, at, stop)
     spec added += credits.of_text(depth, text)
-    block = Block { depth, text, is_preformatted: passage.is_preformatted }
+    is_from_line = passage.role == :introduction and headings.is_from(passage.text)
+    block = Block { depth, text, is_preformatted: passage.is_preformatted, is_from_line }
     if at.offset > 0 and passage.role is :introduction | :heading {
       resume_heading(edit blocks, block)
     } else {

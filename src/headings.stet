@@ -45,6 +45,7 @@ fn read_marks(written: [Text], format: Format) -> List<Line> {
 
 fn mark_headings(edit places: [Place], lines: [Line]) {
   all = paragraphs(lines)
+  mark_cut_headings(edit places, lines, all)
   for number, paragraph in all {
     Paragraph { start, end, marks } = paragraph
     opens_quotation = marks > (all.get(number - 1)?.marks else 0)
@@ -56,6 +57,24 @@ fn mark_headings(edit places: [Place], lines: [Line]) {
     places[from].part = :from
     for at in from + 1..end { places[at].part = :rest }
     places[end - 1].opens_history = would_deepen
+  }
+}
+
+// A reply may quote just some of a heading, with an omission mark or an answer in place of the
+// rest. Its "From:" line still introduces the words below, which have their marks already.
+fn mark_cut_headings(edit places: [Place], lines: [Line], all: [Paragraph]) {
+  var most_below: Size = 0
+  for number, paragraph in reverse all {
+    Paragraph { start, end, marks } = paragraph
+    most_below = max(most_below, marks)
+    if most_below == marks { continue }
+
+    from = start + (lines[start..end].find_where(line => is_from(line.text)) else continue)
+    next = all[number + 1].marks
+
+    // Lines that were joined make no heading, even though none was left out.
+    is_run_together = next > marks and has_every_label(lines[from..end].map(line => line.text))
+    if next < marks or is_run_together { places[from].part = :from }
   }
 }
 

@@ -22,7 +22,7 @@ pub data Passage {
 } where added_depth <= depth and (not is_inside or depth > 0)
 
 // Mail clients wrap fixed text somewhere between these columns.
-const narrowest_wrap = 65
+pub const narrowest_wrap = 65
 const widest_wrap = 80
 
 pub fn read(body: Str, format: Format, marks_only: Bool = false) -> List<Passage> {

@@ -138,6 +138,18 @@ test "a heading that deepens nothing is still a heading" {
   expect initials(quoted_heading) == "ihh"
 }
 
+test "a quoted From line is an introduction if its paragraph is cut short above deeper text" {
+  cut = "> From: Bob / > Sent: Sunday / [...] / > Subject: Van / > / >> a"
+  expect initials(cut) == "itttt" and depths(cut) == "11012" and inside_ones(cut).is_empty()
+  expect initials(cut, marks_only: true) == "ttttt"
+  expect initials("> From: London / Booked. / > Thanks.") == "ttt"
+  expect initials("> From: London / {each("> / > To: Paris", ">> When?")} / >> a") == "ttt"
+  expect initials("From: London / > When?") == "tt"
+
+  // This is the limit that README.md gives.
+  expect initials("> From: London / Booked. / >> When?") == "itt"
+}
+
 test "a passage outside a heading is an introduction if it ends as one" {
   verb = each("wrote:", "writes:")
   expect initials("Bob {verb} / > {full} / > {verb} / Bob {verb} no") == "iit"

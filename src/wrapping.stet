@@ -3,6 +3,7 @@
 import unicode
 import ./credits
 import ./headings
+import ./passages { narrowest_wrap }
 import ./quote_marks
 import ./shape
 
@@ -10,8 +11,12 @@ import ./shape
 pub type Width = Int where it >= 1
 
 // A paragraph of the reply. One with no text is a blank line.
-pub data Block { depth: Size, text: Text = "", is_preformatted: Bool = false }
-  where not text.has('\n')
+pub data Block {
+  depth: Size,
+  text: Text = "",
+  is_preformatted: Bool = false,
+  is_from_line: Bool = false,  // It names the speaker in a heading.
+} where not text.has('\n')
 
 // Returns the blocks as lines that each end with a line feed.
 pub fn write(blocks: [Block], width: Width) -> Text {
@@ -69,9 +74,12 @@ fn rows(block: Block, width: Width, risks_heading: Bool) -> List<Text> {
   hang = shape.margin_width(text)
   marks = if block.depth == 0 { 0 } else { block.depth + 1 }
 
+  // Shorter rows wouldn't be joined when the reply is read, so the name would be cut off.
+  columns = if block.is_from_line { max(width, narrowest_wrap) } else { width }
+
   // A row may hold as much as its margin, even past the width. Otherwise a deep quotation would get
   // a line of marks for every word, and a small message could make a huge reply.
-  room = max(width - marks, marks + 2 * hang)
+  room = max(columns - marks, marks + 2 * hang)
 
   var rows = List<Text>(), start: Size = 0
   for end in row_starts(text, room, hang, risks_heading) {

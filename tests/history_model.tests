@@ -45,11 +45,31 @@ fn heading_at(lines: [Line], from: Int) -> Heading? {
   Heading { start, from, end, deepens: after <= marks }
 }
 
+// Whether a line is the first "From:" of a paragraph that was cut short, above deeper text.
+fn is_cut_heading(lines: [Line], from: Int) -> Bool {
+  marks = lines[from].marks
+  start = lines[..from].find_last_where(line => line.text == "" or line.marks != marks) else -1
+  end = from
+    + (lines[from..].find_where(line => line.text == "" or line.marks != marks) else return false)
+  below = lines[end..].filter(line => line.text != "")
+  said = lines[from..end].map(line => line.text).join(" ")
+  has_labels = (said.contains("Sent:") or said.contains("Date:")) and said.contains("Subject:")
+
+  lines[from].text.starts_with("From:")
+    and not lines[start + 1..from].any(line => line.text.starts_with("From:"))
+    and below.any(line => line.marks > marks)
+    and (below[0].marks < marks or (below[0].marks > marks and has_labels))
+}
+
 fn model(lines: [Line], marks_only: Bool) -> List<Said> {
   var headings = List<Heading>(), said = List<Said>()
   for at, line in lines {
     if line.text == "" or marks_only or headings.any(each => at < each.end) { continue }
-    if heading_at(lines, at) is some(heading) { headings.push(heading) }
+    if heading_at(lines, at) is some(heading) {
+      headings.push(heading)
+    } else if is_cut_heading(lines, at) {
+      headings.push(Heading { start: at, from: at, end: at + 1, deepens: false })
+    }
   }
 
   for at, line in lines {

@@ -84,18 +84,22 @@ data Extra { number: u8, is_last_word: Bool, has_answer: Bool }
 
 fn answers_to(original: Message, extras: [Extra]) -> List<Answer> {
   passages = mail_reply.passages(original)
-  extras.map(extra => {
-    number = extra.number % passages.size
-    last_word = passages[number].text.cut_last(' ').1
-    Answer {
-      quote: if extra.is_last_word and last_word is some(word) {
-        :phrase_in(number, word)
-      } else {
-        :passage(number)
-      },
-      text: if extra.has_answer { "Noted." } else { "" },
-    }
-  })
+
+  // README.md says that a "wrote:" line whose speaker's words were cut may be taken to be inside.
+  extras
+    .filter(extra => not passages[extra.number % passages.size].text.ends_with("wrote:"))
+    .map(extra => {
+      number = extra.number % passages.size
+      last_word = passages[number].text.cut_last(' ').1
+      Answer {
+        quote: if extra.is_last_word and last_word is some(word) {
+          :phrase_in(number, word)
+        } else {
+          :passage(number)
+        },
+        text: if extra.has_answer { "Noted." } else { "" },
+      }
+    })
 }
 
 test "so they do when our replies are answered again, whatever else those quoted" (
