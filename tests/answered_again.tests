@@ -64,3 +64,20 @@ test "it lasts if flowed text had run the heading's lines together" {
   first = mail_reply.build(Message { from, body, format: :flowed }, [me], :author, answers).body
   expect reply("Help", first, quoting("Yes.")).contains("\n>> From: Bob")
 }
+
+const threat = """
+  I asked about the refund again, and this is what your colleague wrote: no refunds. I think that is unfair.
+
+  I will sue.
+  """
+
+test "wrapping doesn't give Ann's threat to a colleague whom she mentions" {
+  verb = each("wrote:", "writes:")
+  for width in 20..=100 {
+    first =
+      reply("Ann", threat.replace("wrote:", verb), [Answer { quote: :whole }], Options { width })
+    expect first.lines()[1..].all(line => not line.ends_with(verb))
+    expect reply("Help", first, quoting("I will sue."))
+      == lines("Help wrote: / > Ann wrote: / [...] / >> I will sue.")
+  }
+}
