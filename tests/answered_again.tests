@@ -81,3 +81,55 @@ test "wrapping doesn't give Ann's threat to a colleague whom she mentions" {
       == lines("Help wrote: / > Ann wrote: / [...] / >> I will sue.")
   }
 }
+
+// Words that make a line an introduction if they end it or begin it, and some that don't.
+table Word  | text: Str {
+  short     | "a"
+  long      | "elephants"
+  wrote     | "wrote:"
+  writes    | "writes:"
+  overwrote | "overwrote:"
+  from      | "From:"
+  from_bob  | "From:Bob"
+  mark      | ">"
+  gap       | ""
+}
+
+// Each of these begins and ends with plain words, so it isn't an introduction as it's written.
+fn sentence(words: [Word]) -> Text { "So {words.map(word => word.text).join(" ")} ends." }
+
+// Lists the introductions that a reader finds in a body.
+fn introductions(body: Str) -> List<Text> {
+  mail_reply.passages(Message { from: [me], body })
+    .filter(passage => passage.role == :introduction)
+    .map(passage => passage.text)
+}
+
+test "wrapping makes no introduction, in quoted words or in ours" (
+  theirs: List<Word>,
+  ours: List<Word>,
+  narrow: u8,
+) {
+  text = sentence(ours)
+  options = Options { opening: text, closing: text, attribution: "", width: narrow % 80 + 1 }
+  answers = [Answer { quote: :passage(0), text }, Answer { quote: :passage(1) }]
+  first = reply("Ann", "{sentence(theirs)}\n> Earlier.", answers, options)
+  expect introductions(first).is_empty()
+
+  // Once they're quoted in turn, our own words have marks too.
+  apart = List.filled_by(mail_reply.passages(Message { from: [me], body: first }).size, number => {
+    Answer { quote: :passage(number), text: "Noted." }
+  })
+
+  expect introductions(reply("Help", first, apart, Options { attribution: "" })).is_empty()
+}
+
+test "nor does the break where a choice ends, if no answer goes there" (
+  before: List<Word>,
+  after: List<Word>,
+) {
+  start = "Start {before.map(word => word.text).join(" ")}"
+  answers = quoting(start) + [Answer { quote: :passage(0) }, Answer { quote: :passage(2) }]
+  body = "{start} {after.map(word => word.text).join(" ")} ends. /  / Cut. / > Earlier."
+  expect introductions(reply("Ann", body, answers, Options { attribution: "" })).is_empty()
+}
