@@ -30,6 +30,7 @@ There are none.
 15. Copying people in changes only Cc, and takes out of Bcc only someone who's now in Cc.
 16. When my reply is answered again, a name that it brought from a heading still introduces its speaker's
     words.
+17. My wrapping never makes an introduction, in quoted words or in mine.
 
 ## Other rules
 Recipients
@@ -90,9 +91,12 @@ Bodies
 - Wrapping never makes a heading either. In a reply that has all of a heading's labels, no line is
   broken just before one or so as to leave only no-break spaces on a line, and a `--` or `__` line just
   above "From:" isn't wrapped.
-- A quoted line is broken where a choice ends inside it, even with no answer there, unless that would
-  leave only no-break spaces on a line of a heading or an introduction. Such a break just before "From:"
-  can make a heading when the reply is read.
+- Wrapping never breaks a line just after "wrote:" or "writes:", or just before "From:" if the reply has
+  deeper text. The line passes the width if there's no other way.
+- A quoted line is broken where a choice ends inside it, even with no answer there, unless that's just
+  after "wrote:" or "writes:", is just before "From:", or would leave only no-break spaces on a line of a
+  heading or an introduction. An answer or an omission always breaks it, so one just before "From:" can
+  make a heading when the reply is read.
 - LF, CR LF and CR end a line. Other control characters apart from tab, and Unicode's line and
   paragraph separators, become spaces. A run of blank lines in a quotation becomes one.
 - In fixed text, a line runs on if the next word would have taken it past 65 columns and its text is

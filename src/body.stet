@@ -9,6 +9,7 @@ import ./passages { Passage }
 import ./plain_text
 import ./problem { Problem }
 import ./quote_marks { is_blank }
+import ./roles { Role }
 import ./shape
 import ./wrapping { Block, credits_in }
 
@@ -238,24 +239,18 @@ fn add_quotation(edit blocks: List<Block>, original: [Passage], start: Spot, end
     spec added += credits.of_text(depth, text)
     is_from_line = passage.role == :introduction and headings.is_from(passage.text)
     block = Block { depth, text, is_preformatted: passage.is_preformatted, is_from_line }
-    if at.offset > 0 and passage.role is :introduction | :heading {
-      resume_heading(edit blocks, block)
-    } else {
-      blocks.push(block)
-    }
-
+    if at.offset > 0 { resume(edit blocks, block, passage.role) } else { blocks.push(block) }
     at = Spot { passage: at.passage + 1 }
   }
 }
 
-// Adds more of a heading's line that a choice has cut. A piece with only no-break spaces stays with
-// its neighbor, since by itself it would be read as the blank line that ends the heading.
-fn resume_heading(edit blocks: List<Block>, take more: Block) {
+// Adds more of a passage that a choice has cut, on a new line unless that would be misread.
+fn resume(edit blocks: List<Block>, take more: Block, role: Role) {
   claim credits_in(blocks) == credits_in(old blocks) + credits.of_text(more.depth, more.text)
 
   if edit blocks.last() is some(above)
       and above.depth == more.depth
-      and (is_blank(above.text) or is_blank(more.text)) {
+      and is_misread_apart(above.text, more.text, role) {
     proof credits.joined(above.depth, above.text, more.text)
 
     // allow(slow-guard): each cut comes from a phrase, and finding that has already read the passage.
@@ -263,6 +258,14 @@ fn resume_heading(edit blocks: List<Block>, take more: Block) {
   } else {
     blocks.push(more)
   }
+}
+
+// Neither piece may look like an introduction. Nor may one of a heading have only no-break spaces,
+// since it would be read as the blank line that ends the heading.
+fn is_misread_apart(before: Str, after: Str, role: Role) -> Bool {
+  roles.ends_introduction(before.trim_end())
+    or headings.is_from(after)
+    or (role is :introduction | :heading and (is_blank(before) or is_blank(after)))
 }
 
 // Adds new text with a blank line on each side.

@@ -5,6 +5,7 @@ import ./credits
 import ./headings
 import ./passages { narrowest_wrap }
 import ./quote_marks
+import ./roles
 import ./shape
 
 // The columns in a line, including its quote marks.
@@ -18,20 +19,25 @@ pub data Block {
   is_from_line: Bool = false,  // It names the speaker in a heading.
 } where not text.has('\n')
 
+// What a block's rows could be taken for when the reply is read, if they began with a label.
+data Risks { heading: Bool, cut_heading: Bool }
+
 // Returns the blocks as lines that each end with a line feed.
 pub fn write(blocks: [Block], width: Width) -> Text {
   claim credits.of_body(result) == credits_in(blocks)
 
   // Wrapping mustn't make a heading, which would deepen the words below it for the reply's readers.
   risks_heading = headings.has_every_label(blocks.map(block => block.text[..]))
+  deepest = blocks.max_by(block => block.depth)?.depth else 0
 
   var body = ""
   for at, block in blocks {
-    stays_whole = block.is_preformatted or (risks_heading and is_rule_above_from(blocks, at))
+    risks = Risks { heading: risks_heading, cut_heading: block.depth < deepest }
+    stays_whole = block.is_preformatted or (risks.heading and is_rule_above_from(blocks, at))
     add_rows(
       edit body,
       block.depth,
-      if stays_whole { [block.text] } else { rows(block, width, risks_heading) },
+      if stays_whole { [block.text] } else { rows(block, width, risks) },
     )
   }
 
@@ -65,7 +71,7 @@ fn add_rows(edit body: Text, depth: Size, rows: [Text]) {
 }
 
 // Cuts a block's text into rows. The later ones are indented to line up with the first word.
-fn rows(block: Block, width: Width, risks_heading: Bool) -> List<Text> {
+fn rows(block: Block, width: Width, risks: Risks) -> List<Text> {
   claim every row in result { not row.has('\n') }
   claim result.flat_map(row => credits.of_text(block.depth, row))
     == credits.of_text(block.depth, block.text)
@@ -82,7 +88,7 @@ fn rows(block: Block, width: Width, risks_heading: Bool) -> List<Text> {
   room = max(columns - marks, marks + 2 * hang)
 
   var rows = List<Text>(), start: Size = 0
-  for end in row_starts(text, room, hang, risks_heading) {
+  for end in row_starts(text, room, hang, risks) {
     invariant rows.flat_map(row => credits.of_text(block.depth, row))
       == credits.of_text(block.depth, text.bytes[..start])
 
@@ -116,21 +122,19 @@ fn indented(text: Str, columns: Int) -> Text {
 
 // Fills each row in turn, and returns where the ones after the first begin. A word that's too long
 // for a row isn't split, since it may be a link.
-fn row_starts(text: Str, room: Int, hang: Int, risks_heading: Bool) -> List<Size> {
+fn row_starts(text: Str, room: Int, hang: Int, risks: Risks) -> List<Size> {
   var points = shape.break_points(text)
-  if risks_heading {
-    points.retain(at => at == 0 or not headings.begins_with_label(text[at..]))
-  }
+  points.retain(at => at == 0 or may_break(text[..at], text[at..], risks))
 
   // A row of no-break spaces would be read as blank, and could end a heading so that it deepened
   // the rows below.
-  var starts = List<Size>(), used = 0, needs_word = risks_heading
+  var starts = List<Size>(), used = 0, needs_word = risks.heading
   for index, start in points {
     piece = text[start..points.get(index + 1) else text.size]
     if index > 0 and not needs_word and used + unicode.display_width(piece.trim_end()) > room {
       starts.push(start)
       used = hang
-      needs_word = risks_heading
+      needs_word = risks.heading
     }
 
     used += unicode.display_width(piece)
@@ -139,6 +143,13 @@ fn row_starts(text: Str, room: Int, hang: Int, risks_heading: Bool) -> List<Size
 
   if needs_word { _ = starts.pop() }
   starts
+}
+
+// A break mustn't make an introduction, which would take the real speaker's place, or a heading.
+fn may_break(before: Str, after: Str, risks: Risks) -> Bool {
+  not roles.ends_introduction(before.trim_end())
+    and not (risks.cut_heading and headings.is_from(after))
+    and not (risks.heading and headings.begins_with_label(after))
 }
 
 pub spec fn credits_in(blocks: [Block]) -> [credits.Credit] {

@@ -73,6 +73,11 @@ test "wrapping never makes a heading" {
   expect write(lines.map(text => Block { depth: 2, text }), 1).starts_with(">> --- Forwarded ---\n")
 }
 
+test "a row never ends as an introduction, even if it then passes the width" {
+  expect wrapped(1, "so Bob wrote: no more", 14) == "> so Bob\n> wrote: no\n> more\n"
+  expect wrapped(0, "Bob writes: elephants", 12) == "Bob\nwrites: elephants\n"
+}
+
 test "wrapping never ends a heading with a line of no-break spaces" {
   lines: List<Text> = ["From:", "Date:", "Subject: \u{a0} \u{a0} Van \u{a0}", "\u{a0} \u{a0} a b"]
   expect write(lines.map(text => Block { depth: 0, text }), 1)

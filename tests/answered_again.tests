@@ -82,6 +82,13 @@ test "wrapping doesn't give Ann's threat to a colleague whom she mentions" {
   }
 }
 
+test "a phrase may still begin or end beside such a word" {
+  expect reply("Ann", threat, quoting("no refunds."))
+    == lines("Ann wrote: / [...] / > no refunds. / [...]")
+  expect reply("Ann", threat, quoting("colleague wrote:"))
+    == lines("Ann wrote: / [...] / > colleague wrote: / [...]")
+}
+
 // Words that make a line an introduction if they end it or begin it, and some that don't.
 table Word  | text: Str {
   short     | "a"
