@@ -62,7 +62,8 @@ pub type Reply {
   pub readonly references: List<Text>,
   pub readonly body: Text,
 }
-  // No field that goes in a header can start another, whoever writes it there.
+  // No field that goes in a header can start another, whoever writes it there, and no address
+  // has a stray dot in its domain.
   claim mailbox.is_safe(@from) and is_inert(@subject)
   claim mailbox.are_safe(@to) and mailbox.are_safe(@cc) and mailbox.are_safe(@bcc)
   claim threading.are_safe(@references) and if @in_reply_to is some(id) { is_inert(id) }

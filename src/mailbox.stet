@@ -93,6 +93,7 @@ pub fn header_list(mailboxes: [Mailbox]) -> Text {
 // Dots may stand anywhere in the local part, as they do in some real addresses.
 fn is_address(address: Str) -> Bool {
   claim if result { is_inert(address) } by { inert.without_controls(address) }
+  claim if result { has_sound_dots(address) }
 
   (local, after_at) = address.cut_last('@')
   domain = after_at else return false
@@ -138,7 +139,15 @@ fn unquoted(local: Str) -> Text? {
 }
 
 pub spec fn is_safe(mailbox: Mailbox) -> Bool {
-  is_inert(mailbox.name) and is_inert(mailbox.address)
+  is_inert(mailbox.name) and is_inert(mailbox.address) and has_sound_dots(mailbox.address)
+}
+
+// Whether there's a domain, in which each dot stands between two other characters.
+spec fn has_sound_dots(address: Str) -> Bool {
+  opaque
+  address.cut_last('@').1 is some(domain) and every at in 0..domain.size {
+    if domain[at] == '.' { 0 < at < domain.size - 1 and domain[at + 1] != '.' }
+  }
 }
 
 pub spec fn are_safe(mailboxes: [Mailbox]) -> Bool {
