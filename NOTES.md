@@ -31,6 +31,7 @@ There are none.
 16. When my reply is answered again, a name that it brought from a heading still introduces its speaker's
     words.
 17. My wrapping never makes an introduction, in quoted words or in mine.
+18. Every address in my reply has a domain that a mail parser can read.
 
 ## Other rules
 Recipients
@@ -45,7 +46,8 @@ Recipients
   ways to write an IP address in brackets.
 - A domain that isn't ASCII is refused if it would have punctuation other than `-`, `_` and `.` once
   it's converted, as a wide comma would.
-- A repeated address keeps its first spelling and name, and its first place in the order To, Cc, Bcc.
+- A repeated address keeps its first spelling and name, and its first place in the order To, Cc, Bcc. So
+  if that spelling has a final dot, the reply fails, though a later one has none.
 - Reply-To takes the author's place even in a reply to all. It's ignored if it only names the caller.
 - A Mail-Followup-To that only names the caller is ignored too.
 - A message is the caller's own if From has one of their addresses, other than the list in `list_post`,

@@ -103,12 +103,21 @@ fn is_address(address: Str) -> Bool {
     and address.chars.all(c => c == ' ' or not c.is_space())
     and (is_dotted_atoms(local) or unquoted(local) is not none)
     and (is_dotted_atoms(domain) or is_address_literal(domain))
+    and not has_stray_dot(domain)
     and (domain.is_ascii() or converts_safely(domain))
 }
 
-// The sender will convert such a domain to ASCII, which turns a wide comma or @ into a real one.
+// A mail parser finds no address if its domain has such a dot.
+fn has_stray_dot(domain: Str) -> Bool {
+  domain.starts_with(".") or domain.ends_with(".") or domain.contains("..")
+}
+
+// The sender will convert such a domain to ASCII, which turns a wide comma, @ or dot into a real
+// one, and may leave nothing of a label that doesn't show.
 fn converts_safely(domain: Str) -> Bool {
-  mapped(domain).bytes.all(b => b > 0x7f or b.is_letter() or b.is_digit() or b is '-' | '_' | '.')
+  plain = mapped(domain)
+  plain.bytes.all(b => b > 0x7f or b.is_letter() or b.is_digit() or b is '-' | '_' | '.')
+    and plain.split('.').all(label => not label.chars.all(plain_text.is_invisible))
 }
 
 fn is_dotted_atoms(text: Str) -> Bool {

@@ -101,6 +101,7 @@ test "an address that's incomplete, or could be read as more than one, is refuse
     `"ann\"@x.test`,
     "\"a\u{2028}b\"@x.test",
     "ann@[a,b]",
+    "ann@[192.0..1]",
   )
 
   expect Mailbox { address }.checked() fails Problem.invalid_address(address)
@@ -133,14 +134,15 @@ test "an address that its domain's conversion to ASCII would turn into more is r
   expect Mailbox { address }.checked() fails Problem.invalid_address(address)
 }
 
-test "a domain that has to be converted is refused just if it would then have punctuation" {
+test "a domain that has to be converted is refused just if it would then have punctuation or a stray dot" {
   for code in 0x21..0x1_f200 {
     c = Char.of(u32(code)) else continue
     converted = unicode.nfkc("{c}").bytes.filter(b => b < 0x80)
     if converted.is_empty() { continue }
 
     mailbox = Mailbox { address: "ann@é{c}x.test" }
-    if converted.all(b => b.is_letter() or b.is_digit() or b is '-' | '_' | '.') {
+    if converted.all(b => b.is_letter() or b.is_digit() or b is '-' | '_' | '.')
+        and not converted.contains("..") {
       expect mailbox.checked() == mailbox
     } else {
       expect mailbox.checked() fails Problem.invalid_address(mailbox.address)
