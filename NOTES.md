@@ -32,6 +32,7 @@ There are none.
     words.
 17. My wrapping never makes an introduction, in quoted words or in mine.
 18. Every address in my reply has a domain that a mail parser can read.
+19. A patch keeps its lines.
 
 ## Other rules
 Recipients

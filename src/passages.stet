@@ -35,6 +35,7 @@ pub fn read(body: Str, format: Format, marks_only: Bool = false) -> List<Passage
   lines = plain_text.lines(body)
   places = headings.places(lines, format, marks_only)
   var passages = List<Passage>(), in_heading = List<Bool>(), previous: Str? = none
+  var in_patch = false  // The last passage is a line of a patch.
   for at, written in lines {
     // The passages so far say just what the lines so far do.
     invariant credited(passages) == said(lines[..at], places, format)
@@ -49,13 +50,17 @@ pub fn read(body: Str, format: Format, marks_only: Bool = false) -> List<Passage
       continue
     }
 
+    is_patch = shape.begins_hunk(line.text)
+      or (in_patch and passages.last()?.depth == line.depth and shape.continues_hunk(line.text))
+
     if previous is some(before)
+        and not is_patch
         and place.part is not :rule | :from
         and edit passages.last() is some(open)
         and continuation(open, before, line, format) is some(more) {
       proof credits.joined(open.depth, open.text, more)
       open.text.add(more)
-      open.is_preformatted = false  // Its sender wrapped it, so we may too.
+      open.is_preformatted = in_patch  // Its sender wrapped it, so we may too, unless it's a patch.
     } else {
       follows_signature =
         passages.last() is some(above) and above.role == :signature and above.depth == line.depth
@@ -64,11 +69,12 @@ pub fn read(body: Str, format: Format, marks_only: Bool = false) -> List<Passage
         text: line.text.trim_end(),
         role: roles.by_first_line(line.text, place.part, follows_signature),
         follows_blank: previous is none and not passages.is_empty(),
-        is_preformatted: shape.is_preformatted(line.text),
+        is_preformatted: is_patch or shape.is_preformatted(line.text),
         added_depth: place.added_depth,
       })
 
       in_heading.push(place.part != :outside)
+      in_patch = is_patch
     }
 
     prove credited(passages) == credited(earlier) + credits.of_text(line.depth, line.text)

@@ -54,6 +54,22 @@ test "items, code, tables, labels and rules keep their own lines" {
   expect outline("    {full}\nit") == ["0     {full}", "0 it"]
 }
 
+fn kept_whole(body: Str, format: Format = :fixed) -> List<Text> {
+  read(slashed(body), format).filter(each => each.is_preformatted).map(each => each.text)
+}
+
+test "a patch lasts until other text or another depth" {
+  expect kept_whole("+a / @@ -1 / -b /  / \u{a0}c / {each("d", "> +d")} / +e")
+    == ["@@ -1", "-b", "\u{a0}c"]
+  expect kept_whole("{each("@@ 1", " @@ -1", "See @@ -1")} / -a / +b").is_empty()
+  expect outline("@@ -1\n+{full}\nit.") == ["0 @@ -1", "0 +{full}", "0 it."]
+}
+
+test "a line of a patch that flowed text broke is mended, and the patch goes on" {
+  expect kept_whole("@@ -1 / -int  / size; / +b", :flowed) == ["@@ -1", "-int size;", "+b"]
+  expect kept_whole("@@ -1 / -si  / ze; / +b", :flowed_delsp) == ["@@ -1", "-size;", "+b"]
+}
+
 test "flowed text runs on where a line ends with a space" {
   expect outline("> a \n> b\n> c \n-- \nAnn \n-- ", :flowed)
     == ["1 a b", "1 c", "0 --", "0 Ann", "0 --"]

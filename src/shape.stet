@@ -1,4 +1,4 @@
-// Recognizes the lines whose layout means something: list items, code and tables.
+// Recognizes the lines whose layout means something: list items, code, tables and patches.
 
 import unicode
 import ./plain_text { from_first_visible }
@@ -37,6 +37,14 @@ pub fn is_preformatted(text: Str) -> Bool {
     or text.has('\t')
     or text.trim().contains("   ")
     or (indent(text) >= 4 and not is_list_item(text))
+}
+
+pub fn begins_hunk(text: Str) -> Bool { text.starts_with("@@ -") }
+
+// A hunk has changes, context, and notes such as "\ No newline at end of file". Some clients turn
+// the space before a line of context into a no-break one.
+pub fn continues_hunk(text: Str) -> Bool {
+  text.get(0) is some('+' | '-' | ' ' | '\t' | '\\') or text.starts_with("\u{a0}")
 }
 
 // Returns 0, and the start of each later word that may begin a line. A word that would look like a
