@@ -32,7 +32,7 @@ There are none.
     words.
 17. My wrapping never makes an introduction, in quoted words or in mine.
 18. Every address in my reply has a domain that a mail parser can read.
-19. A patch keeps its lines.
+19. A patch keeps its lines, and a word that flowed text split comes out whole.
 
 ## Other rules
 Recipients
@@ -91,6 +91,10 @@ Bodies
   quoted without being chosen.
 - A line may still look quoted, if the first thing that shows is `>`, `|`, or letters and a `>`, as in
   `Bob>`. It's quoted whole, and isn't joined or wrapped. Wrapping never makes such a line.
+- In `:flowed_delsp`, one space at a line's end splits a word, which is mended even if either line looks
+  quoted. So that nobody gets another's words, it isn't mended after "wrote:" or "writes:", or before a
+  `>` that closes no `<` of that word. Nor is it before a line that begins a signature or a heading, or
+  is a patch's.
 - Wrapping never makes a heading either. In a reply that has all of a heading's labels, no line is
   broken just before one or so as to leave only no-break spaces on a line, and a `--` or `__` line just
   above "From:" isn't wrapped.

@@ -345,6 +345,19 @@ test "large and hostile messages are answered in full" {
   expect reply.body.size < 3 * text.size
 }
 
+test "so are long patches, cut headings and split words" {
+  (text, format) = each(
+    ("@@ -1 +1 @@\n" + "+word\n\n".repeat(50_000), Format.fixed),
+    ("> From: word\n[...]\n".repeat(50_000) + ">> word", Format.fixed),
+    ("word wrote: From: ".repeat(50_000) + "\n> word", Format.fixed),
+    ("word \n".repeat(50_000) + "<word \n > \n".repeat(50_000), Format.flowed_delsp),
+  )
+
+  original = Message { from: [ann], body: text, format }
+  reply = build(original, [me], :author, [Answer { quote: :whole }])
+  expect reply.body.count("word") == text.count("word") and reply.body.size < 3 * text.size
+}
+
 test "a large crowd and a long thread are handled in full" {
   crowd = List.filled_by(50_000, number => Mailbox { address: "{number / 2}@x.test" })
   original = Message { ..question, cc: crowd, references: crowd.map(each => each.address) }

@@ -21,6 +21,10 @@ pub data Passage {
   is_inside: Bool = false,  // It's an introduction with the same marks as the words it introduces.
 } where added_depth <= depth and (not is_inside or depth > 0)
 
+// What a passage's first line looks like. A later one may begin in the middle of a word, so it
+// doesn't tell.
+type Look = prose | quotation | patch
+
 // Mail clients wrap fixed text somewhere between these columns.
 pub const narrowest_wrap = 65
 const widest_wrap = 80
@@ -35,7 +39,7 @@ pub fn read(body: Str, format: Format, marks_only: Bool = false) -> List<Passage
   lines = plain_text.lines(body)
   places = headings.places(lines, format, marks_only)
   var passages = List<Passage>(), in_heading = List<Bool>(), previous: Str? = none
-  var in_patch = false  // The last passage is a line of a patch.
+  var look = Look.prose  // Of the last passage.
   for at, written in lines {
     // The passages so far say just what the lines so far do.
     invariant credited(passages) == said(lines[..at], places, format)
@@ -51,16 +55,18 @@ pub fn read(body: Str, format: Format, marks_only: Bool = false) -> List<Passage
     }
 
     is_patch = shape.begins_hunk(line.text)
-      or (in_patch and passages.last()?.depth == line.depth and shape.continues_hunk(line.text))
+      or (look == :patch
+        and passages.last()?.depth == line.depth
+        and shape.continues_hunk(line.text))
 
     if previous is some(before)
         and not is_patch
         and place.part is not :rule | :from
         and edit passages.last() is some(open)
-        and continuation(open, before, line, format) is some(more) {
+        and continuation(open, look, before, line, format) is some(more) {
       proof credits.joined(open.depth, open.text, more)
       open.text.add(more)
-      open.is_preformatted = in_patch  // Its sender wrapped it, so we may too, unless it's a patch.
+      open.is_preformatted = look != :prose  // Its sender wrapped it, so we may too if it's prose.
     } else {
       follows_signature =
         passages.last() is some(above) and above.role == :signature and above.depth == line.depth
@@ -74,7 +80,13 @@ pub fn read(body: Str, format: Format, marks_only: Bool = false) -> List<Passage
       })
 
       in_heading.push(place.part != :outside)
-      in_patch = is_patch
+      look = if is_patch {
+        :patch
+      } else if shape.may_be_quotation(line.text) {
+        :quotation
+      } else {
+        :prose
+      }
     }
 
     prove credited(passages) == credited(earlier) + credits.of_text(line.depth, line.text)
@@ -96,7 +108,7 @@ fn note_introduction(edit passages: List<Passage>) {
 
 // Returns what a line adds to the open passage, or none if it begins another. `before` is the line
 // above it, as it was written.
-fn continuation(open: Passage, before: Str, line: Line, format: Format) -> Text? {
+fn continuation(open: Passage, look: Look, before: Str, line: Line, format: Format) -> Text? {
   claim if result is some(more) {
     line.depth == open.depth
       and credits.of_text(line.depth, more) == credits.of_text(line.depth, line.text)
@@ -106,11 +118,16 @@ fn continuation(open: Passage, before: Str, line: Line, format: Format) -> Text?
   if line.depth != open.depth { return none }
   if roles.ends_introduction(open.text) or roles.begins_signature(line.text) { return none }
   above = quote_marks.read(before, format).text
-  if shape.may_be_quotation(above) or line.text.trim_start().starts_with(">") { return none }
 
   // The rest of a word, such as the "html>" that ends a link, isn't a mark.
   splits_word = format == :flowed_delsp and above.trim_end().size == above.size - 1
-  if shape.may_be_quotation(line.text) and not splits_word { return none }
+  if (look == :quotation or shape.may_be_quotation(line.text)) and not splits_word { return none }
+
+  // A ">" still is one, unless it closes that word's bracket.
+  if line.text.trim_start().starts_with(">")
+      and not (line.text.starts_with(">") and ends_in_brackets(open.text)) {
+    return none
+  }
 
   if format == :fixed {
     is_wrapped = was_full(before, above, line.text) and may_continue(open, line.text)
@@ -120,6 +137,11 @@ fn continuation(open: Passage, before: Str, line: Line, format: Format) -> Text?
   // A flowed line goes on if it ends with a space, unless it's the one above a signature.
   if not above.ends_with(" ") or above == "-- " or line.text == "-- " { return none }
   (if splits_word { "" } else { " " }) + line.text.trim_end()
+}
+
+// Returns true if the last word has a "<" that's still open.
+fn ends_in_brackets(text: Str) -> Bool {
+  text.bytes.last_where(b => b is '<' | '>' | ' ') is some('<')
 }
 
 // Returns true if a line seems to have ended only because the next word didn't fit on it.

@@ -86,6 +86,12 @@ test "a word that was split is joined, even if its end looks like a mark" {
   expect outline("> Bob: \n> > yes", :flowed_delsp) == ["1 Bob:", "1 > yes"]
 }
 
+test "a line that looks quoted takes in the rest of a word, and nothing else" {
+  expect outline("Bob> ye \ns  \nNo.", :flowed_delsp) == ["0 Bob> yes", "0 No."]
+  expect outline("{each("<a> b", "<a b", "b<>")} \n > yes", :flowed_delsp).size == 2
+  expect outline("<a \n > yes", :flowed).size == 2
+}
+
 test "every kind of line ending is understood" {
   end = each("\n", "\r\n", "\r")
   expect outline("\u{feff}> a{end}b{end}") == ["1 a", "0 b"]
