@@ -1,11 +1,16 @@
-// Checks that a patch keeps its lines.
+// Checks that a patch keeps its lines, whether it's quoted or the caller wrote it.
 
 import mail_reply { Answer, Choice, Format, Mailbox, Message, Options }
 
+const ann = Mailbox { name: "Ann", address: "ann@x.test" }
+const question = Message { from: [ann], body: "Can you fix it?" }
+
 fn reply(body: Str, quote: Choice, format: Format = :fixed, options: Options = Options {}) -> Text {
-  original = Message { from: [Mailbox { name: "Ann", address: "ann@x.test" }], body, format }
-  own = [Mailbox { address: "me@x.test" }]
-  mail_reply.build(original, own, :author, [Answer { quote }], options).body
+  reply_to(Message { from: [ann], body, format }, [Answer { quote }], options)
+}
+
+fn reply_to(original: Message, answers: [Answer], options: Options = Options {}) -> Text {
+  mail_reply.build(original, [Mailbox { address: "me@x.test" }], :author, answers, options).body
 }
 
 fn marked(marks: Str, text: Str) -> Text { text.lines().map(line => "{marks}{line}\n").join("") }
@@ -20,14 +25,20 @@ const patch = """
 const remark = "This changes the type of the size, so that the callers can pass on an error code."
 
 const wrapped_remark = """
-  > This changes the type of the size, so that the callers can pass on an
-  > error code.
+  This changes the type of the size, so that the callers can pass on an
+  error code.
+
+  """
+
+const wrapped_item = """
+  - This changes the type of the size, so that the callers can pass on an
+    error code.
 
   """
 
 test "a patch is quoted as it is, and the prose below it is wrapped" {
   expect reply("{patch}\n\n{remark}", :whole)
-    == "Ann wrote:\n{marked("> ", patch)}>\n{wrapped_remark}"
+    == "Ann wrote:\n{marked("> ", patch)}>\n{marked("> ", wrapped_remark)}"
 }
 
 test "a phrase from a quoted patch brings its whole line" {
@@ -35,6 +46,57 @@ test "a phrase from a quoted patch brings its whole line" {
     Ann wrote:
     [...]
     >> +static int parse(struct message *message, const char *text, ssize_t size)
+    [...]
+
+    """
+}
+
+test "a patch in an answer keeps its lines" {
+  expect reply_to(question, [Answer { quote: :whole, text: "Try this:\n\n{patch}" }])
+    == "Ann wrote:\n> Can you fix it?\n\nTry this:\n\n{patch}\n"
+}
+
+test "a patch in the opening or the closing keeps its lines at any width" {
+  for width in 1..=100 {
+    expect reply_to(question, [], Options { opening: patch, width }) == "{patch}\n"
+    expect reply_to(question, [], Options { closing: patch, width }) == "{patch}\n"
+  }
+}
+
+test "the caller's prose above and below a patch is wrapped" {
+  expect reply_to(question, [], Options { opening: "{remark}\n\n{patch}\n\n{remark}" })
+    == "{wrapped_remark}\n{patch}\n\n{wrapped_remark}"
+}
+
+test "the caller's patch has its first line, and goes on past a blank one" {
+  opening = """
+    @@ -1,4 +1,4 @@ static int parse_header(struct message *m, const char *text)
+    -a
+
+    +// {remark}
+    """
+
+  expect reply_to(question, [], Options { opening }) == "{opening}\n"
+}
+
+test "a quoted patch doesn't run on into the answer" {
+  answers = [Answer { quote: :whole, text: "- {remark}" }]
+  expect reply_to(Message { ..question, body: patch }, answers)
+    == "Ann wrote:\n{marked("> ", patch)}\n{wrapped_item}"
+}
+
+test "a patch in the opening doesn't run on into the closing" {
+  expect reply_to(question, [], Options { opening: patch, closing: "- {remark}" })
+    == "{patch}\n\n{wrapped_item}"
+}
+
+test "a phrase from the caller's patch brings its whole line in the next reply" {
+  body = reply_to(question, [Answer { quote: :whole, text: "Try this:\n\n{patch}" }])
+  original = Message { from: [Mailbox { name: "Help", address: "help@x.test" }], body }
+  expect reply_to(original, [Answer { quote: :phrase("ssize_t") }]) == """
+    Help wrote:
+    [...]
+    > +static int parse(struct message *message, const char *text, ssize_t size)
     [...]
 
     """
