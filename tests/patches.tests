@@ -150,3 +150,66 @@ test "each line of a patch is a line of the reply, and of the reply to that" (
     expect body.ends_with("\n" + expected)
   }
 }
+
+// Lines that a patch goes on past, though they have no change in them.
+table Filler | text: Str {
+  empty      | ""
+  no_break   | "\u{a0}"
+  pasted     | "\u{a0}return size + 1;"
+  tabbed     | "\treturn size + 1;"
+}
+
+type PatchLine = code(Sign, Code) | filler(Filler)
+type Part = prose | hunk(List<PatchLine>)
+
+// The last two lines begin as a patch's do, but the remark has ended any patch above them.
+const prose = "{remark}\n- {remark}\n+{remark}"
+
+// Returns a text of the caller's, and the lines that the reply should have for it.
+fn draft(parts: [Part], width: Int) -> (Text, Text) {
+  // A patch in an earlier text would take this line for more of itself.
+  item = "- {remark}"
+
+  var text = "{item}\n", expected = wrapped_alone(item, width)
+  for part in parts {
+    :hunk(drawn) = part else {
+      text.add("{prose}\n")
+      expected.add(wrapped_alone(prose, width))
+      continue
+    }
+
+    lines = ["@@ -1,9 +1,9 @@ int parse(struct message *message, const char *text)"]
+      + drawn.map(line => match line {
+        :code(sign, code) => sign.text + code.text
+        :filler(filler) => copy filler.text
+      })
+
+    for line in lines {
+      text.add("{line}\n")
+      expected.add("{line.trim_end()}\n")
+    }
+  }
+
+  (text, "{expected.trim_end()}\n")
+}
+
+fn wrapped_alone(opening: Str, width: Int) -> Text {
+  reply_to(question, [], Options { opening, width })
+}
+
+test "in each of the caller's texts, patches keep their lines and prose is wrapped as usual" (
+  opening: List<Part>,
+  first: List<Part>,
+  second: List<Part>,
+  closing: List<Part>,
+  narrow: u8,
+) {
+  width = Int(narrow) % 100 + 1
+  [top, one, two, end] = [opening, first, second, closing].map(parts => draft(parts, width))
+    else panic("there are four texts")
+
+  answers = [Answer { quote: :whole, text: one.0 }, Answer { quote: :whole, text: two.0 }]
+  options = Options { opening: top.0, closing: end.0, attribution: "", width }
+  expect reply_to(Message { ..question, body: patch }, answers, options)
+    == [top.1, marked("> ", patch), one.1, two.1, end.1].join("\n")
+}
