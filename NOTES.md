@@ -32,7 +32,8 @@ There are none.
     words.
 17. My wrapping never makes an introduction, in quoted words or in mine.
 18. Every address in my reply has a domain that a mail parser can read.
-19. A patch keeps its lines, and a word that flowed text split comes out whole.
+19. A patch keeps its lines, whether I quote it or write it.
+20. A word that flowed text split comes out whole.
 
 ## Other rules
 Recipients
@@ -121,4 +122,6 @@ Bodies
   space, even in a script that has none.
 - Omission marks are unquoted, and also mark what's left out at the start and the end. With no
   answers, nothing is quoted or marked. Answers that end at the same place keep the caller's order.
-- The caller's own lines are wrapped but never joined. One that has only no-break spaces keeps them.
+- The caller's own lines are never joined. One that has only no-break spaces keeps them, and one that's
+  just "-- " keeps its space, even in a patch.
+- The attribution and the omission mark are never taken for a patch.

@@ -273,11 +273,24 @@ fn add_section(edit blocks: List<Block>, text: Str) {
   claim credits_in(blocks) == credits_in(old blocks) + intended.unquoted(text)
 
   proof credits.no_ink(0, [])
-  section = own_words(text)
+  var section = own_words(text)
   if section.is_empty() { return }
+  mark_patches(edit section)
   if blocks.last() is some(above) and not above.text.is_empty() { blocks.push(Block { depth: 0 }) }
   blocks += section
   blocks.push(Block { depth: 0 })
+}
+
+// Keeps the lines of each patch in one of the caller's texts from being wrapped.
+fn mark_patches(edit lines: List<Block>) {
+  claim credits_in(lines) == credits_in(old lines)
+
+  var is_patch = false
+  for edit line in lines {
+    if is_blank(line.text) { continue }
+    is_patch = shape.begins_hunk(line.text) or (is_patch and shape.continues_hunk(line.text))
+    if is_patch { line.is_preformatted = true }
+  }
 }
 
 // Returns a block for each of the caller's lines, apart from blank ones at either end.

@@ -102,6 +102,22 @@ test "a phrase from the caller's patch brings its whole line in the next reply" 
     """
 }
 
+test "a line that's just \"-- \" keeps its space, and doesn't end the caller's patch" {
+  closing = "@@ -1\n-- \n+{remark}\n-- \nMe\n"
+  expect reply_to(question, [], Options { closing }) == closing
+}
+
+test "changes of the caller's that are in no patch are wrapped" {
+  above = each("@@ 1", " @@ -1", "See @@ -1", "@@ -1\nA comment.")
+  expect reply_to(question, [], Options { opening: "{above}\n- {remark}" })
+    == "{above}\n{wrapped_item}"
+}
+
+test "the attribution and the omission mark are never taken for a patch" {
+  options = Options { attribution: "@@ -a", omission_mark: "@@ -b", width: 1 }
+  expect reply("c\n\nd", :passage(1), options: options) == "@@\n-a\n@@\n-b\n> d\n"
+}
+
 table Sign | text: Str {
   added    | "+"
   removed  | "-"
