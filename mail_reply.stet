@@ -170,10 +170,11 @@ pub fn build(
 
   // Every kind of reply stays in its thread.
   spec ancestry = threading.ancestry(original.in_reply_to, original.references)
-  spec history = threading.history(original.message_id, original.in_reply_to, original.references)
+  spec whole_chain =
+    threading.whole_chain(original.message_id, original.in_reply_to, original.references)
 
   claim if succeeds {
-    threading.keeps_ends(result.references, history, options.max_references)
+    threading.keeps_ends(result.references, whole_chain, options.max_references)
   }
 
   claim if succeeds { result.in_reply_to == threading.id_in(original.message_id) }

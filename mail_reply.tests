@@ -1,5 +1,5 @@
 import extra/mime
-import ./src/threads { late_order, nested, slashed }
+import /tests/helpers/bodies { late_order, nested, slashed }
 
 const me = Mailbox { name: "Help Desk", address: "help@shop.test" }
 const ann = Mailbox { name: "Lee, Ann", address: "ann@x.test" }

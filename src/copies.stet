@@ -3,7 +3,7 @@
 import ./mailbox { Mailbox, are_safe, has_key, has_no_repeats, key, keys }
 import ./message { Message, is_hidden, shows }
 import ./problem { Problem }
-import ./recipients { Recipients, are_from, unseen, without }
+import ./recipients { Recipients, are_from, without, without_repeats }
 
 // Puts them at the end of Cc, apart from any who are in To or Cc already, or who have to stay in
 // Bcc because they're hidden.
@@ -30,7 +30,7 @@ pub fn add(original: Message, take anyway: Recipients, also_cc: [Mailbox]) -> Re
   listed = anyway.to + anyway.cc
   wanted = without(also_cc, hidden)
   var seen = keys(listed)
-  added = unseen(wanted, edit seen)
+  added = without_repeats(wanted, edit seen)
 
   proof mailbox.joined(anyway.to, anyway.cc)
   proof mailbox.joined(anyway.cc, added)
@@ -46,7 +46,7 @@ pub fn add(original: Message, take anyway: Recipients, also_cc: [Mailbox]) -> Re
     hidden.has(key(copied.address)) or seen.has(key(copied.address))
   }
 
-  bcc = unseen(anyway.bcc, edit seen)
+  bcc = without_repeats(anyway.bcc, edit seen)
   proof mailbox.joined(listed + added, bcc)
   prove every copied in also_cc { seen.has(key(copied.address)) }
   prove has_key(anyway.to + (anyway.cc + added) + bcc, key(also_cc[0].address))

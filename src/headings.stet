@@ -95,8 +95,10 @@ fn paragraphs(lines: [Line]) -> List<Paragraph> {
 // Returns the position of the "From:" line of a paragraph's heading. With `skips_top`, a heading
 // that would begin the paragraph doesn't count.
 fn find_from(paragraph: [Line], skips_top: Bool) -> Size? {
-  skipped = if not skips_top { 0 } else if shape.is_rule(paragraph[0].text) { 2 } else { 1 }
-  for at in skipped..paragraph.size {
+  // Such a heading has its "From:" on the first line, or on the second if it begins with its rule.
+  top_from = if shape.is_rule(paragraph[0].text) { 1 } else { 0 }
+  start = if skips_top { top_from + 1 } else { 0 }
+  for at in start..paragraph.size {
     if not is_from(paragraph[at].text) { continue }
     rest = paragraph[at + 1..]
     is_complete = rest.any(line => is_date(line.text)) and rest.any(line => is_subject(line.text))

@@ -1,4 +1,4 @@
-import ./threads { late_order, slashed }
+import /tests/helpers/bodies { late_order, slashed }
 
 // Describes each passage as its depth and its text.
 fn outline(body: Str, format: Format = :fixed) -> List<Text> {

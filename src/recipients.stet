@@ -179,14 +179,14 @@ fn once_each(wanted: Recipients, left_out: Set<Text>) -> Recipients {
   }
 
   var seen = copy left_out
-  to = unseen(wanted.to, edit seen)
-  cc = unseen(wanted.cc, edit seen)
-  bcc = unseen(wanted.bcc, edit seen)
+  to = without_repeats(wanted.to, edit seen)
+  cc = without_repeats(wanted.cc, edit seen)
+  bcc = without_repeats(wanted.bcc, edit seen)
   Recipients { to, cc, bcc }
 }
 
 // Returns the first mailbox for each address that isn't in `seen`, and adds those addresses to it.
-pub fn unseen(mailboxes: [Mailbox], edit seen: Set<Text>) -> List<Mailbox> {
+pub fn without_repeats(mailboxes: [Mailbox], edit seen: Set<Text>) -> List<Mailbox> {
   claim if succeeds {
     has_no_repeats(result) and are_safe(result) and result.size <= mailboxes.size
   }

@@ -1,4 +1,4 @@
-import ./people { names, people }
+import /tests/helpers/people { names, people }
 
 // Describes the recipients of a reply from "me", as "To | Cc | Bcc".
 fn reply(original: Message, kind: Kind, received: Bool = false) -> Text {

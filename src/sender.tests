@@ -1,4 +1,4 @@
-import ./people { people }
+import /tests/helpers/people { people }
 
 fn address(original: Message, own: Str, kind: Kind, may_reveal_self: Bool = false) -> Text {
   select(original, people(own), kind, original.from, may_reveal_self).address

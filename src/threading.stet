@@ -27,7 +27,7 @@ pub fn extend(
   claim if succeeds { are_safe(result.references) }
   claim if succeeds { result.in_reply_to == id_in(message_id) }
   claim if succeeds {
-    keeps_ends(result.references, history(message_id, in_reply_to, references), limit)
+    keeps_ends(result.references, whole_chain(message_id, in_reply_to, references), limit)
   }
 
   claim if succeeds
@@ -137,7 +137,7 @@ pub spec fn keeps_ends(kept: [Text], ids: [Text], limit: Int) -> Bool {
 }
 
 // The whole chain from the thread's first message to the one that has these headers.
-pub spec fn history(message_id: Str, in_reply_to: [Text], references: [Text]) -> [Text] {
+pub spec fn whole_chain(message_id: Str, in_reply_to: [Text], references: [Text]) -> [Text] {
   in_order(ancestry(in_reply_to, references), id_in(message_id))
 }
 

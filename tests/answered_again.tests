@@ -1,7 +1,7 @@
 // Answers our own replies, as a colleague who was copied in would, and checks who is named.
 
 import mail_reply { Answer, Mailbox, Message, Options }
-import /src/threads { slashed }
+import /tests/helpers/bodies { slashed }
 
 const me = Mailbox { address: "me@x.test" }
 

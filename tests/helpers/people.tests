@@ -1,6 +1,6 @@
 // Helpers for the tests that need mailboxes.
 
-import ./mailbox { Mailbox }
+import ../../src/mailbox { Mailbox }
 
 // Makes a mailbox at x.test for each word.
 pub fn people(names: Str) -> List<Mailbox> {
