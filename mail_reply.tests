@@ -1,13 +1,14 @@
 import extra/mime
-import /tests/helpers/bodies { late_order, nested, slashed }
+import /tests/helpers/bodies { credited, late_order, nested, slashed, spaced }
+import /tests/helpers/replies {
+  addressed, ann, answered, bob, from_ann, latest, me, quoting, readers, whole,
+}
 
-const me = Mailbox { name: "Help Desk", address: "help@shop.test" }
-const ann = Mailbox { name: "Lee, Ann", address: "ann@x.test" }
-const bob = Mailbox { address: "bob@x.test" }
+const lee = Mailbox { ..ann, name: "Lee, Ann" }
 const auditor = Mailbox { address: "audit@shop.test" }
 
 const question = Message {
-  from: [ann],
+  from: [lee],
   to: [Mailbox { address: "HELP@shop.test" }],
   cc: [bob],
   bcc: [auditor],
@@ -23,7 +24,7 @@ test "a reply has its headers and its body" {
   answers = [Answer { quote: :passages(0, 1), text: "On Monday." }]
   expect build(question, [me], :all, answers, Options { opening: "Hi," }) == Reply {
     from: me,
-    to: [ann],
+    to: [lee],
     cc: [bob],
     bcc: [],
     subject: "Re: Order 7",
@@ -87,34 +88,28 @@ test "a hidden recipient may answer a Reply-To that only names the author" {
 const sales = Mailbox { address: "sales@shop.test" }
 const dev = Mailbox { address: "dev@x.test" }
 
-// Returns a reply's To, Cc and Bcc.
-fn readers(original: Message, kind: Kind, options: Options = Options {}) -> List<List<Mailbox>> {
-  reply = build(original, [me], kind, [], options)
-  [reply.to, reply.cc, reply.bcc]
-}
-
 test "a message that doesn't name us is a blind copy, even with no Bcc header" {
   original = Message { from: [ann], to: [bob] }
-  expect readers(original, :all) fails :would_reveal_self
-  expect readers(original, :all, Options { may_reveal_self: true }) == [[ann], [bob], []]
-  expect readers(original, :author) == [[ann], [], []]
+  expect addressed(original, :all) fails :would_reveal_self
+  expect readers(addressed(original, :all, Options { may_reveal_self: true })) == [[ann], [bob], []]
+  expect readers(addressed(original, :author)) == [[ann], [], []]
 }
 
 test "Reply-To can't reveal a blind copy that has no Bcc header" {
   original = Message { from: [ann], to: [bob], reply_to: [bob] }
-  expect readers(original, :author) fails :would_reveal_self
-  expect readers(original, :list) fails :not_from_a_list
+  expect addressed(original, :author) fails :would_reveal_self
+  expect addressed(original, :list) fails :not_from_a_list
 }
 
 test "list mail is only a blind copy if Bcc names us" {
   original = Message { from: [ann], to: [dev], list_post: dev }
-  expect readers(original, :all) == [[ann], [dev], []]
-  expect readers(Message { ..original, bcc: [me] }, :all) fails :would_reveal_self
+  expect readers(addressed(original, :all)) == [[ann], [dev], []]
+  expect addressed(Message { ..original, bcc: [me] }, :all) fails :would_reveal_self
 }
 
 test "mail to an alias is taken for a blind copy, until the alias is one of our addresses" {
   original = Message { from: [ann], to: [sales], cc: [bob] }
-  expect readers(original, :all) fails :would_reveal_self
+  expect addressed(original, :all) fails :would_reveal_self
 
   reply = build(original, [me, sales], :all, [])
   expect reply.from == sales and reply.to == [ann] and reply.cc == [bob]
@@ -125,25 +120,25 @@ const as_received = Options { received: true }
 
 test "a web form's mail to a colleague is answered to the customer, if we say that it came in" {
   original = Message { from: [me], to: [sales], reply_to: [ann] }
-  expect readers(original, :author, as_received) == [[ann], [], []]
-  expect readers(original, :all, as_received) == [[ann], [sales], []]
-  expect readers(original, each(:author, :all)) == [[sales], [], []]
+  expect readers(addressed(original, :author, as_received)) == [[ann], [], []]
+  expect readers(addressed(original, :all, as_received)) == [[ann], [sales], []]
+  expect readers(addressed(original, each(:author, :all))) == [[sales], [], []]
 }
 
 test "forging our address in From gets nobody a blind copy, if we say that the message came in" {
   original = Message { from: [me], to: [ann], bcc: [spy] }
-  expect readers(original, :all, as_received) == [[ann], [], []]
-  expect readers(original, :author, as_received) fails :no_recipients
-  expect readers(original, :all) == [[ann], [], [spy]]
+  expect readers(addressed(original, :all, as_received)) == [[ann], [], []]
+  expect addressed(original, :author, as_received) fails :no_recipients
+  expect readers(addressed(original, :all)) == [[ann], [], [spy]]
 }
 
 test "a note to oneself that came in is answered to oneself, with no blind copy" {
   original = Message { from: [me], to: [me], bcc: [spy] }
-  expect readers(original, each(:author, :all), as_received) == [[me], [], []]
+  expect readers(addressed(original, each(:author, :all), as_received)) == [[me], [], []]
 }
 
 test "an answer to something that wasn't said is refused" {
-  answers = [Answer { quote: :phrase("refund") }]
+  answers = quoting("refund")
   expect build(question, [me], :author, answers) fails :phrase_not_found("refund")
 }
 
@@ -197,7 +192,7 @@ fn listed_in(mail: Str, header: Str) -> List<Mailbox> {
 test "someone else's blind copies make no difference to a reply" {
   original = Message { ..question, list_post: Mailbox { address: "dev@x.test" } }
   kind = each(Kind.author, :all, :list)
-  answers = [Answer { quote: :whole }]
+  answers = whole
   expect build(
     Message { ..original, bcc: each([auditor], [bob], [ann, auditor]) },
     [me],
@@ -231,10 +226,10 @@ test "no text in the original can add a header" (before: Text, after: Text) {
 
 fn attribution_for(from: [Mailbox], date: Str = "") -> Text {
   original = Message { from, reply_to: [bob], to: [me], date, body: "a" }
-  build(original, [me], :author, [Answer { quote: :whole }]).body.trim_suffix("\n> a\n")
+  build(original, [me], :author, whole).body.trim_suffix("\n> a\n")
 }
 
-expect attribution_for([ann, bob]) == "Lee, Ann and bob@x.test wrote:"
+expect attribution_for([lee, bob]) == "Lee, Ann and bob@x.test wrote:"
 expect attribution_for([]) == "Someone wrote:"
 
 test "an author whose name wouldn't show is named by their address" {
@@ -245,15 +240,6 @@ test "an author whose name wouldn't show is named by their address" {
 test "a name or a date can't add a quotation" {
   expect attribution_for([Mailbox { ..ann, name: "> Ann\n> Yes" }]) == " > Ann > Yes wrote:"
   expect attribution_for([bob], "1\n> Yes") == "On 1 > Yes, bob@x.test wrote:"
-}
-
-// Lists each word with its depth, as the most lenient mail client would read them.
-fn credited(text: Str) -> List<(Int, Text)> {
-  text.lines().flat_map(line => {
-    rest = line.trim_start_chars(ascii_set("> \t"))
-    depth = line.count(">") - rest.count(">")
-    rest.words().map(word => (depth, copy word))
-  })
 }
 
 const fragments: List<Text> = [
@@ -278,7 +264,7 @@ test "quoting a whole message puts each word one level deeper" (picks: List<u8>,
   text = "Start " + picks.map(pick => fragments[pick % fragments.size]).join("")
   original = Message { from: [ann], body: text, format: each(:fixed, :flowed) }
   options = Options { attribution: "", width: narrow % 80 + 1 }
-  reply = build(original, [me], :author, [Answer { quote: :whole }], options)
+  reply = build(original, [me], :author, whole, options)
   expect credited(reply.body) == credited(text).map(((depth, word)) => (depth + 1, word))
 }
 
@@ -294,7 +280,7 @@ test "each word is seen one level deeper, whatever marks it" (picks: List<(u8, u
   text = "Start" + picks.map(((gap, piece)) => "{gaps[gap % 9]}{pieces[piece % 7]}").join("")
   original = Message { from: [ann], body: text, format: each(:fixed, :flowed) }
   options = Options { attribution: "", width: narrow % 80 + 1 }
-  reply = build(original, [me], :author, [Answer { quote: :whole }], options)
+  reply = build(original, [me], :author, whole, options)
   expect as_seen(reply.body) == as_seen(text).map(((depth, word)) => (depth + 1, word))
 }
 
@@ -340,7 +326,7 @@ test "large and hostile messages are answered in full" {
     " " + "\u{200b}".repeat(300_000) + "\n {"word".repeat(18)}".repeat(20_000),
   )
 
-  reply = build(Message { from: [ann], body: text }, [me], :author, [Answer { quote: :whole }])
+  reply = build(Message { from: [ann], body: text }, [me], :author, whole)
   expect reply.body.count("word") == text.count("word")
   expect reply.body.size < 3 * text.size
 }
@@ -354,7 +340,7 @@ test "so are long patches, cut headings and split words" {
   )
 
   original = Message { from: [ann], body: text, format }
-  reply = build(original, [me], :author, [Answer { quote: :whole }])
+  reply = build(original, [me], :author, whole)
   expect reply.body.count("word") == text.count("word") and reply.body.size < 3 * text.size
 }
 
@@ -390,14 +376,6 @@ test "a long phrase is quoted to its end, in lines as wide as the caller allows"
   expect reply.body == "[...]\n> {words[10..30].join(" ")}\n> {words[30..50].join(" ")}\n[...]\n"
 }
 
-fn from_ann(text: Str) -> Message {
-  Message { from: [Mailbox { ..ann, name: "Ann" }], to: [me], body: text }
-}
-
-fn answered(text: Str, answers: [Answer]) -> Text {
-  build(from_ann(text), [me], :author, answers).body
-}
-
 test "headings deepen the history below them, unless the message is read by its marks only" {
   expect passages(from_ann(late_order)).map(passage => passage.depth)
     == [0, 0, 0, 0, 0, 0, 0, 1, 1, 1, 1, 2]
@@ -407,7 +385,7 @@ test "headings deepen the history below them, unless the message is read by its 
 }
 
 test "history is quoted with marks, and isn't deepened again when the reply is read" {
-  text = answered(late_order, [Answer { quote: :whole }])
+  text = answered(from_ann(late_order), whole)
   expect text.contains("\n>> We promise a full refund.\n") and text.contains("\n>>> Is it late?\n")
   expect not text.contains("[...]")
 
@@ -416,35 +394,36 @@ test "history is quoted with marks, and isn't deepened again when the reply is r
 }
 
 test "words below more than 100 headings can't be quoted" {
-  whole = [Answer { quote: :whole }]
-  expect answered(nested(100), whole).ends_with("\n{">".repeat(101)} Hello.\n")
-  expect answered(nested(101), whole) fails :history_too_deep
-  expect answered(nested(101) + "x y z", [
+  expect answered(from_ann(nested(100)), whole).ends_with("\n{">".repeat(101)} Hello.\n")
+  expect answered(from_ann(nested(101)), whole) fails :history_too_deep
+  expect answered(from_ann(nested(101) + "x y z"), [
     Answer { quote: :phrase(each("x", "y z")) },
   ]) fails :history_too_deep
-  expect answered(nested(101), [Answer { quote: :passages(0, 403) }]).ends_with(" Van\n[...]\n")
+  expect answered(from_ann(nested(101)), [Answer { quote: :passages(0, 403) }])
+    .ends_with(" Van\n[...]\n")
 }
 
 test "marks don't count toward the limit on history" {
-  whole = [Answer { quote: :whole }]
-  expect answered(nested(100) + ">> Deep.", whole).ends_with("\n{">".repeat(103)} Deep.\n")
+  expect answered(from_ann(nested(100) + ">> Deep."), whole)
+    .ends_with("\n{">".repeat(103)} Deep.\n")
   expect build(Message { ..from_ann(nested(101)), marks_only: true }, [me], :author, whole).body
     .ends_with("\n> Hello.\n")
 }
 
 test "a phrase from the history comes below the From lines that introduce it" {
-  expect answered(late_order, [Answer { quote: :phrase("Is it late?"), text: "Yes." }]) == """
-    Ann wrote:
-    [...]
-    > From: Bob <bob@x.test>
-    [...]
-    >> From: Carol <carol@x.test>
-    [...]
-    >>> Is it late?
+  expect answered(from_ann(late_order), [Answer { quote: :phrase("Is it late?"), text: "Yes." }])
+    == """
+      Ann wrote:
+      [...]
+      > From: Bob <bob@x.test>
+      [...]
+      >> From: Carol <carol@x.test>
+      [...]
+      >>> Is it late?
 
-    Yes.
+      Yes.
 
-    """
+      """
 }
 
 const debate = """
@@ -462,7 +441,7 @@ const debate = """
 test "an introduction holds until the next one that's no deeper" {
   which = Answer { quote: :phrase("Use the van."), text: "Which?" }
   why = Answer { quote: :phrase("Paint it red."), text: "Why?" }
-  expect answered(debate, [which, why]) == """
+  expect answered(from_ann(debate), [which, why]) == """
     Ann wrote:
     > Bob wrote:
     >> Carol wrote:
@@ -480,20 +459,20 @@ test "an introduction holds until the next one that's no deeper" {
 
     """
 
-  expect answered(debate, [why])
+  expect answered(from_ann(debate), [why])
     == "Ann wrote:\n[...]\n> Dan wrote:\n>>> Paint it red.\n\nWhy?\n\n[...]\n"
 }
 
 test "an introduction is quoted whole and once, even if an answer chose part of it" {
   answers = [Answer { quote: :passage(1) }, Answer { quote: :phrase("Monday"), text: "Sunday." }]
-  expect answered(slashed("On Monday Bob wrote: / > Yes."), answers)
+  expect answered(from_ann(slashed("On Monday Bob wrote: / > Yes.")), answers)
     == "Ann wrote:\n> On Monday\n\nSunday.\n\n> Bob wrote:\n>> Yes.\n"
 }
 
 test "the limit on history covers an introduction that wasn't chosen" {
   history = (nested(101) + "Dan wrote:").lines().map(line => "> {line}\n").join("")
   text = "{history}Mine.\n{">".repeat(200)} Deep."
-  expect answered(text, [Answer { quote: :phrase("Deep.") }]) fails :history_too_deep
+  expect answered(from_ann(text), quoting("Deep.")) fails :history_too_deep
 }
 
 const from_iphone = """
@@ -508,33 +487,35 @@ const from_iphone = """
   """
 
 test "an introduction inside its quotation comes with its speaker's words" {
-  expect answered(from_iphone, [Answer { quote: :phrase("full refund."), text: "No." }]) == """
-    Ann wrote:
-    [...]
-    >> On Monday, Bob wrote:
-    [...]
-    >> full refund.
+  expect answered(from_ann(from_iphone), [Answer { quote: :phrase("full refund."), text: "No." }])
+    == """
+      Ann wrote:
+      [...]
+      >> On Monday, Bob wrote:
+      [...]
+      >> full refund.
 
-    No.
+      No.
 
-    [...]
+      [...]
 
-    """
+      """
 }
 
 test "introductions inside their quotations nest, and keep their depth and role" {
-  expect answered(from_iphone, [Answer { quote: :phrase("Is it late?"), text: "Yes." }]) == """
-    Ann wrote:
-    [...]
-    >> On Monday, Bob wrote:
-    [...]
-    >>> On Sunday, Carol wrote:
-    >>>
-    >>> Is it late?
+  expect answered(from_ann(from_iphone), [Answer { quote: :phrase("Is it late?"), text: "Yes." }])
+    == """
+      Ann wrote:
+      [...]
+      >> On Monday, Bob wrote:
+      [...]
+      >>> On Sunday, Carol wrote:
+      >>>
+      >>> Is it late?
 
-    Yes.
+      Yes.
 
-    """
+      """
 
   expect passages(from_ann(from_iphone)).map(passage => (passage.depth, passage.role))
     == [(0, :text), (1, :introduction), (1, :text), (2, :introduction), (2, :text)]
@@ -542,7 +523,7 @@ test "introductions inside their quotations nest, and keep their depth and role"
 
 // Returns the first word of each "wrote:" line that comes with a phrase, below the attribution.
 fn named(lines: Str, phrase: Str) -> List<Text> {
-  reply = answered(slashed(lines), [Answer { quote: :phrase(phrase) }])
+  reply = answered(from_ann(slashed(lines)), quoting(phrase))
   reply.lines()[1..]
     .filter(line => line.ends_with("wrote:"))
     .map(line => copy line.trim_start_chars(ascii_set("> ")).cut(' ').0)
@@ -575,33 +556,37 @@ test "the rule for introductions inside their quotations has the limits that REA
 }
 
 test "part of an introduction that's inside its quotation brings only the ones around it" {
-  expect answered(from_iphone, [Answer { quote: :phrase("Sunday") }])
+  expect answered(from_ann(from_iphone), quoting("Sunday"))
     == "Ann wrote:\n[...]\n>> On Monday, Bob wrote:\n[...]\n>>> Sunday,\n[...]\n"
 }
-
-const latest: List<Answer> = [Answer { quote: :latest }]
 
 test "the latest message leaves out the signature and the history, and marks that" {
   from_list = slashed(
     "It still hasn't come. / Bob wrote: / > It's sent. / {"_".repeat(20)} / Unsubscribe at x.test/u7"
   )
 
-  expect answered(each(late_order, from_list), [Answer { quote: :latest, text: "Sorry." }])
-    == "Ann wrote:\n> It still hasn't come.\n\nSorry.\n\n[...]\n"
-  expect answered(each(nested(101), "Help!\n-- \nAnn"), latest) == "Ann wrote:\n> Help!\n[...]\n"
+  expect answered(from_ann(each(late_order, from_list)), [
+    Answer { quote: :latest, text: "Sorry." },
+  ]) == "Ann wrote:\n> It still hasn't come.\n\nSorry.\n\n[...]\n"
+  expect answered(from_ann(each(nested(101), "Help!\n-- \nAnn")), latest)
+    == "Ann wrote:\n> Help!\n[...]\n"
 }
 
 test "the latest message keeps the quotations that its author answered" {
-  expect answered(debate, latest) == answered(debate, [Answer { quote: :whole }])
+  expect answered(from_ann(debate), latest) == answered(from_ann(debate), whole)
 }
 
 test "the latest message is the whole one if its author wrote no text" {
-  expect answered("Bob wrote:\n> It's sent.", latest) == "Ann wrote:\n> Bob wrote:\n>> It's sent.\n"
-  expect answered("", latest) == ""
+  expect answered(from_ann("Bob wrote:\n> It's sent."), latest)
+    == "Ann wrote:\n> Bob wrote:\n>> It's sent.\n"
+  expect answered(from_ann(""), latest) == ""
 }
 
 test "the latest message mixes with other choices" {
-  expect answered(late_order, [Answer { quote: :phrase("refund"), text: "Done." }] + latest) == """
+  expect answered(
+    from_ann(late_order),
+    [Answer { quote: :phrase("refund"), text: "Done." }] + latest,
+  ) == """
     Ann wrote:
     > It still hasn't come.
     [...]
@@ -616,9 +601,6 @@ test "the latest message mixes with other choices" {
     """
 }
 
-// Makes a body as `slashed` does, with a no-break space for each "~".
-fn spaced(lines: Str) -> Text { slashed(lines).replace("~", "\u{a0}") }
-
 test "a line with only a no-break space ends a heading" {
   text = spaced(
     "It still hasn't come. / ~ / From: Bob / Sent: Monday / Subject: Order 7 / ~ / We promise a full refund."
@@ -632,12 +614,12 @@ test "a line with only a no-break space ends a heading" {
 }
 
 test "a line with only a no-break space isn't the author's latest text" {
-  expect answered(spaced("Thanks. / Bob wrote: / > It's sent. / ~"), latest)
+  expect answered(from_ann(spaced("Thanks. / Bob wrote: / > It's sent. / ~")), latest)
     == "Ann wrote:\n> Thanks.\n[...]\n"
 }
 
 test "no-break spaces are kept only on a line that has something else" {
-  expect answered(spaced("Pay 10~EUR. / ~ ~ / Thanks."), [Answer { quote: :whole }])
+  expect answered(from_ann(spaced("Pay 10~EUR. / ~ ~ / Thanks.")), whole)
     == spaced("Ann wrote: / > Pay 10~EUR. / > / > Thanks.\n")
 }
 
@@ -647,7 +629,7 @@ test "a choice that ends beside a no-break space doesn't end a heading" {
     Answer { quote: :whole },
     Answer { quote: :phrase(each("Bob", "Van", "Van \u{a0} \u{a0}")) },
   ]
-  expect answered(text, answers) == answered(text, answers[..1])
+  expect answered(from_ann(text), answers) == answered(from_ann(text), answers[..1])
 }
 
 // As above, each would take minutes if a step took quadratic time.
@@ -661,8 +643,8 @@ test "long and hostile threads are answered in full" {
     "> a\n> From: b\n> Date: c\n> Subject: d\n\n> word\nword\n".repeat(15_000),
   )
 
-  reply = answered(text, [Answer { quote: :whole }] + List.filled(20_000, latest[0]))
+  reply = answered(from_ann(text), whole + List.filled(20_000, latest[0]))
   expect reply.count("word") == text.count("word") and reply.size < 3 * text.size
 }
 
-expect answered(nested(30_000), latest) == "Ann wrote:\n> Help!\n[...]\n"
+expect answered(from_ann(nested(30_000)), latest) == "Ann wrote:\n> Help!\n[...]\n"

@@ -1,5 +1,6 @@
 import ./passages
 import ./wrapping
+import /tests/helpers/bodies { credited }
 
 const bare = Frame { opening: "", attribution: "", omission_mark: "[...]", closing: "" }
 
@@ -60,13 +61,6 @@ type Position = Int where 0 <= it <= 40
 type Gap = space | line | blank_line | depth(Few)
 type Pick { from: Position, length: Position, has_text: Bool }
 
-// Reads a body back as "depth:word", taking every ">" before a line's first word for a mark.
-fn credited(body: Str) -> List<Text> {
-  body.lines().flat_map(line => {
-    line.trim_start_chars(ascii_set("> ")).words().map(word => "{line.count(">")}:{word}")
-  })
-}
-
 test "matches a word-by-word model" (gaps: List<Gap>, picks: List<Pick>, width: Position) {
   var original = "w0-padding.", words: List<Text> = ["w0-padding."], depths: List<Int> = [0]
   for gap in gaps {
@@ -88,16 +82,16 @@ test "matches a word-by-word model" (gaps: List<Gap>, picks: List<Pick>, width: 
     text: if picks[number].has_text { "answer{number}" } else { "" },
   })
 
-  var expected = List<Text>()
+  var expected = List<(Int, Text)>()
   for at, word in words {
     if ranges.any(((first, last)) => first <= at <= last) {
-      expected.push("{depths[at] + 1}:{word}")
-    } else if not picks.is_empty() and expected.last() != "0:[...]" {
-      expected.push("0:[...]")
+      expected.push((depths[at] + 1, word))
+    } else if not picks.is_empty() and expected.last() != (0, "[...]") {
+      expected.push((0, "[...]"))
     }
 
     for number, pick in picks {
-      if pick.has_text and ranges[number].1 == at { expected.push("0:answer{number}") }
+      if pick.has_text and ranges[number].1 == at { expected.push((0, "answer{number}")) }
     }
   }
 

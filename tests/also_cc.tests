@@ -1,21 +1,17 @@
 // Copying people in, as a caller sees it.
 import mail_reply { Kind, Mailbox, Message, Options, Reply, build }
+import ./helpers/replies { addressed, ann, bob, me, readers }
 
-const me = Mailbox { address: "help@shop.example" }
-const archive = Mailbox { address: "archive@shop.example" }
-const ann = Mailbox { name: "Ann", address: "ann@example.com" }
-const bob = Mailbox { address: "bob@example.com" }
-const dana = Mailbox { name: "Dana", address: "dana@shop.example" }
-const eve = Mailbox { address: "eve@shop.example" }
-const dev = Mailbox { address: "dev@lists.example" }
+const archive = Mailbox { address: "archive@shop.test" }
+const dana = Mailbox { name: "Dana", address: "dana@shop.test" }
+const eve = Mailbox { address: "eve@shop.test" }
+const dev = Mailbox { address: "dev@lists.test" }
 
 const question = Message { from: [ann], to: [me], cc: [bob] }
 
 fn copying(original: Message, kind: Kind, also_cc: [Mailbox], received: Bool = false) -> Reply {
-  build(original, [me], kind, [], Options { also_cc, received })
+  addressed(original, kind, Options { also_cc, received })
 }
-
-fn readers(reply: Reply) -> List<List<Mailbox>> { [reply.to, reply.cc, reply.bcc] }
 
 fn cc_header(reply: Reply) -> Text? {
   reply.headers().first_where(header => header.name == "Cc").map(header => header.value)
@@ -24,13 +20,13 @@ fn cc_header(reply: Reply) -> Text? {
 test "a private reply also goes to someone who's copied in" {
   reply = copying(question, :author, [dana], received: each(false, true))
   expect reply.to == [ann] and reply.recipients() == [ann, dana]
-  expect cc_header(reply) == "Dana <dana@shop.example>"
+  expect cc_header(reply) == "Dana <dana@shop.test>"
 }
 
 test "those who are copied in come last in Cc, in the caller's order" {
   reply = copying(question, :all, [eve, dana])
   expect reply.to == [ann]
-  expect cc_header(reply) == "bob@example.com, eve@shop.example, Dana <dana@shop.example>"
+  expect cc_header(reply) == "bob@x.test, eve@shop.test, Dana <dana@shop.test>"
 }
 
 test "Mail-Followup-To doesn't keep them out" {
@@ -50,13 +46,13 @@ test "one of our own addresses can be copied in" {
 
 test "their names are written like any other recipient's" {
   expect cc_header(copying(question, :author, [Mailbox { ..dana, name: "Lee, Dana" }]))
-    == `"Lee, Dana" <dana@shop.example>`
+    == `"Lee, Dana" <dana@shop.test>`
   expect cc_header(copying(question, :author, [Mailbox { ..dana, name: "=?x\r\nBcc: spy" }]))
-    == `"= ?x Bcc: spy" <dana@shop.example>`
+    == `"= ?x Bcc: spy" <dana@shop.test>`
 }
 
 test "an unsafe address is refused, even as another spelling of one that the reply has" {
-  address = each("warehouse", "", "dana@shop.example\r\nBcc: spy@y.test", "ann@example.com\n")
+  address = each("warehouse", "", "dana@shop.test\r\nBcc: spy@y.test", "ann@x.test\n")
   expect copying(question, :author, [dana, Mailbox { address }]) fails :invalid_address(address)
 }
 
@@ -137,7 +133,7 @@ type Entry { place: Place, person: Person, is_shouted: Bool = false }
 
 fn named_in(entries: [Entry], place: Place) -> List<Mailbox> {
   entries.filter(entry => entry.place == place).map(entry => {
-    plain = Mailbox { address: "{entry.person.name}@shop.example" }
+    plain = Mailbox { address: "{entry.person.name}@shop.test" }
     if entry.is_shouted { shouted(plain) } else { plain }
   })
 }

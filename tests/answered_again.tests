@@ -1,18 +1,8 @@
 // Answers our own replies, as a colleague who was copied in would, and checks who is named.
 
-import mail_reply { Answer, Mailbox, Message, Options }
-import /tests/helpers/bodies { slashed }
-
-const me = Mailbox { address: "me@x.test" }
-
-// Answers a body that has " / " between its lines, or line feeds.
-fn reply(author: Str, body: Str, answers: [Answer], options: Options = Options {}) -> Text {
-  from = [Mailbox { name: author, address: "author@x.test" }]
-  original = Message { from, body: slashed(body) }
-  mail_reply.build(original, [me], :author, answers, options).body
-}
-
-fn quoting(phrase: Str) -> List<Answer> { [Answer { quote: :phrase(phrase) }] }
+import mail_reply { Answer, Options }
+import ./helpers/bodies { slashed }
+import ./helpers/replies { answered, from_ann, from_help, quoting, whole }
 
 fn lines(text: Str) -> Text { slashed(text) + "\n" }
 
@@ -30,39 +20,40 @@ const refund = """
   """
 
 test "a name that a reply brought from a heading still introduces its speaker's words" {
-  first = reply("Ann", refund, quoting("No refunds.") + quoting("I approve the refund."))
+  first = answered(from_ann(refund), quoting("No refunds.") + quoting("I approve the refund."))
   expect first == lines(
     "Ann wrote: / > Carol wrote: / >> No refunds. / [...] / > From: Bob / [...] / >> I approve the refund."
   )
 
-  expect reply("Help", first, quoting("I approve the refund.")) == lines(
+  expect answered(from_help(first), quoting("I approve the refund.")) == lines(
     "Help wrote: / > Ann wrote: / [...] / >> From: Bob / [...] / >>> I approve the refund."
   )
 }
 
 test "so do the names from a longer history" {
-  first = "Ann wrote: / [...] / > From: Bob / [...] / >> From: Carol / [...] / >>> Ship on Friday."
-  expect reply("Help", first, quoting("Ship on Friday.")) == lines(
+  first = slashed(
+    "Ann wrote: / [...] / > From: Bob / [...] / >> From: Carol / [...] / >>> Ship on Friday."
+  )
+  expect answered(from_help(first), quoting("Ship on Friday.")) == lines(
     "Help wrote: / > Ann wrote: / [...] / >> From: Bob / [...] / >>> From: Carol / [...] / >>>> Ship on Friday."
   )
 }
 
 test "a name from a heading lasts at any width, however much of the heading was quoted" {
   name = "Bob Featherstonehaugh <bob@x.test>"
-  answers = each(quoting("I approve the refund."), [Answer { quote: :whole }])
+  answers = each(quoting("I approve the refund."), whole)
   for width in 20..=100 {
-    first = reply("Ann", refund.replace("Bob", name), answers, Options { width })
-    expect reply("Help", first, quoting("approve"))
+    first = answered(from_ann(refund.replace("Bob", name)), answers, Options { width })
+    expect answered(from_help(first), quoting("approve"))
       == lines("Help wrote: / > Ann wrote: / [...] / >> From: {name} / [...] / >>> approve / [...]")
   }
 }
 
 test "it lasts if flowed text had run the heading's lines together" {
   body = "See below.\n\nFrom: Bob{each("", " ")}\nSent: Monday{each("", " ")}\nSubject: Van\n\nYes."
-  from = [Mailbox { address: "ann@x.test" }]
-  answers = each(quoting("Yes."), [Answer { quote: :whole }])
-  first = mail_reply.build(Message { from, body, format: :flowed }, [me], :author, answers).body
-  expect reply("Help", first, quoting("Yes.")).contains("\n>> From: Bob")
+  answers = each(quoting("Yes."), whole)
+  first = answered(from_ann(body, :flowed), answers)
+  expect answered(from_help(first), quoting("Yes.")).contains("\n>> From: Bob")
 }
 
 const threat = """
@@ -74,18 +65,17 @@ const threat = """
 test "wrapping doesn't give Ann's threat to a colleague whom she mentions" {
   verb = each("wrote:", "writes:")
   for width in 20..=100 {
-    first =
-      reply("Ann", threat.replace("wrote:", verb), [Answer { quote: :whole }], Options { width })
+    first = answered(from_ann(threat.replace("wrote:", verb)), whole, Options { width })
     expect first.lines()[1..].all(line => not line.ends_with(verb))
-    expect reply("Help", first, quoting("I will sue."))
+    expect answered(from_help(first), quoting("I will sue."))
       == lines("Help wrote: / > Ann wrote: / [...] / >> I will sue.")
   }
 }
 
 test "a phrase may still begin or end beside such a word" {
-  expect reply("Ann", threat, quoting("no refunds."))
+  expect answered(from_ann(threat), quoting("no refunds."))
     == lines("Ann wrote: / [...] / > no refunds. / [...]")
-  expect reply("Ann", threat, quoting("colleague wrote:"))
+  expect answered(from_ann(threat), quoting("colleague wrote:"))
     == lines("Ann wrote: / [...] / > colleague wrote: / [...]")
 }
 
@@ -107,7 +97,7 @@ fn sentence(words: [Word]) -> Text { "So {words.map(word => word.text).join(" ")
 
 // Lists the introductions that a reader finds in a body.
 fn introductions(body: Str) -> List<Text> {
-  mail_reply.passages(Message { from: [me], body })
+  mail_reply.passages(from_help(body))
     .filter(passage => passage.role == :introduction)
     .map(passage => passage.text)
 }
@@ -120,15 +110,15 @@ test "wrapping makes no introduction, in quoted words or in ours" (
   text = sentence(ours)
   options = Options { opening: text, closing: text, attribution: "", width: narrow % 80 + 1 }
   answers = [Answer { quote: :passage(0), text }, Answer { quote: :passage(1) }]
-  first = reply("Ann", "{sentence(theirs)}\n> Earlier.", answers, options)
+  first = answered(from_ann("{sentence(theirs)}\n> Earlier."), answers, options)
   expect introductions(first).is_empty()
 
   // Once they're quoted in turn, our own words have marks too.
-  apart = List.filled_by(mail_reply.passages(Message { from: [me], body: first }).size, number => {
+  apart = List.filled_by(mail_reply.passages(from_help(first)).size, number => {
     Answer { quote: :passage(number), text: "Noted." }
   })
 
-  expect introductions(reply("Help", first, apart, Options { attribution: "" })).is_empty()
+  expect introductions(answered(from_help(first), apart, Options { attribution: "" })).is_empty()
 }
 
 test "nor does the break where a choice ends, if no answer goes there" (
@@ -137,6 +127,6 @@ test "nor does the break where a choice ends, if no answer goes there" (
 ) {
   start = "Start {before.map(word => word.text).join(" ")}"
   answers = quoting(start) + [Answer { quote: :passage(0) }, Answer { quote: :passage(2) }]
-  body = "{start} {after.map(word => word.text).join(" ")} ends. /  / Cut. / > Earlier."
-  expect introductions(reply("Ann", body, answers, Options { attribution: "" })).is_empty()
+  body = slashed("{start} {after.map(word => word.text).join(" ")} ends. /  / Cut. / > Earlier.")
+  expect introductions(answered(from_ann(body), answers, Options { attribution: "" })).is_empty()
 }

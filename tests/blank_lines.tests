@@ -1,6 +1,7 @@
 // Checks that what's on a blank line makes no difference to any rule.
 
-import mail_reply { Answer, Format, Mailbox, Message }
+import mail_reply { Answer, Format, Message }
+import ./helpers/replies { answered, from_ann }
 
 table Piece | text: Str {
   blank     | ""
@@ -31,11 +32,7 @@ fn written(pieces: [(Marks, Piece, List<Filler>)], format: Format, is_filled: Bo
     }
   }
 
-  Message { from: [Mailbox { address: "ann@x.test" }], body, format }
-}
-
-fn reply(original: Message, answer: Answer) -> Text {
-  mail_reply.build(original, [Mailbox { address: "me@x.test" }], :author, [answer]).body
+  from_ann(body, format)
 }
 
 test "blank lines give the same passages and the same reply, whatever spaces they have" (
@@ -49,5 +46,7 @@ test "blank lines give the same passages and the same reply, whatever spaces the
 
   var answers: List<Answer> = [Answer { quote: :whole }, Answer { quote: :latest, text: "No." }]
   if not passages.is_empty() { answers.push(Answer { quote: :passage(passages.size - 1) }) }
-  for answer in answers { expect reply(filled, answer) == reply(empty, answer) }
+  for answer in answers {
+    expect answered(filled, [answer]) == answered(empty, [answer])
+  }
 }

@@ -1,15 +1,14 @@
 // Domains with stray dots, as a caller sees them.
 import mail_reply { Mailbox, Message, Options, Reply, build }
+import ./helpers/replies { addressed, ann, me }
 
-const me = Mailbox { address: "help@shop.example" }
-const ann = Mailbox { address: "ann@example.com" }
 const dana = Mailbox { address: "dana@shop.example" }
 const dotted = Mailbox { address: "dana@shop.example." }
 
 const question = Message { from: [ann], to: [me] }
 
 fn copying(address: Str) -> Reply {
-  build(question, [me], :author, [], Options { also_cc: [Mailbox { address }] })
+  addressed(question, :author, Options { also_cc: [Mailbox { address }] })
 }
 
 test "a domain with a stray dot can't be copied in" {
@@ -20,12 +19,12 @@ test "a domain with a stray dot can't be copied in" {
 
 test "it's only refused if the reply needs it" {
   original = Message { ..question, cc: [dotted] }
-  expect build(original, [me], :all, []) fails :invalid_address(dotted.address)
-  expect build(original, [me], :author, []).recipients() == [ann]
+  expect addressed(original, :all) fails :invalid_address(dotted.address)
+  expect addressed(original, :author).recipients() == [ann]
 }
 
 test "a final dot still makes no other address, and dots before the @ are still free" {
-  expect build(Message { ..question, cc: [dana, dotted] }, [me], :all, []).cc == [dana]
+  expect addressed(Message { ..question, cc: [dana, dotted] }, :all).cc == [dana]
   expect copying("da..na@shop.example").cc == [Mailbox { address: "da..na@shop.example" }]
 }
 
@@ -50,13 +49,13 @@ type Place = own | from | reply_to | to | cc | bcc | followup_to | list_post | a
 fn needing(mailbox: Mailbox, place: Place) -> Reply {
   match place {
     :own => build(question, [mailbox], :author, [])
-    :from => build(Message { ..question, from: [mailbox] }, [me], :author, [])
-    :reply_to => build(Message { ..question, reply_to: [mailbox] }, [me], :author, [])
-    :to => build(Message { ..question, to: [me, mailbox] }, [me], :all, [])
-    :cc => build(Message { ..question, cc: [mailbox] }, [me], :all, [])
-    :bcc => build(Message { from: [me], to: [ann], bcc: [mailbox] }, [me], :all, [])
-    :followup_to => build(Message { ..question, followup_to: [mailbox] }, [me], :all, [])
-    :list_post => build(Message { ..question, list_post: mailbox }, [me], :list, [])
+    :from => addressed(Message { ..question, from: [mailbox] }, :author)
+    :reply_to => addressed(Message { ..question, reply_to: [mailbox] }, :author)
+    :to => addressed(Message { ..question, to: [me, mailbox] }, :all)
+    :cc => addressed(Message { ..question, cc: [mailbox] }, :all)
+    :bcc => addressed(Message { from: [me], to: [ann], bcc: [mailbox] }, :all)
+    :followup_to => addressed(Message { ..question, followup_to: [mailbox] }, :all)
+    :list_post => addressed(Message { ..question, list_post: mailbox }, :list)
     :also_cc => copying(mailbox.address)
   }
 }

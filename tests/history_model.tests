@@ -131,7 +131,7 @@ fn is_quoted(said: [Said], picks: [Pick], at: Int) -> Bool {
 }
 
 // A no-break space isn't a word, and isn't read again if wrapping leaves it alone on a line.
-fn credited(depth: Int, text: Str) -> List<Text> {
+fn words_at(depth: Int, text: Str) -> List<Text> {
   text.words().filter(word => word != "\u{a0}").map(word => "{depth}:{word}")
 }
 
@@ -184,7 +184,7 @@ fn check_reply(original: Message, said: [Said], picks: [Pick]) {
       expect mail_reply.build(original, own, :author, answers) fails :history_too_deep
       return
     } else {
-      expected += credited(each.depth + 1, each.text)
+      expected += words_at(each.depth + 1, each.text)
     }
   }
 
@@ -194,7 +194,7 @@ fn check_reply(original: Message, said: [Said], picks: [Pick]) {
     // The reply's marks say it all, so reading it as the original was read deepens nothing again.
     for marks_only in [true, original.marks_only] {
       again = mail_reply.passages(Message { from: own, body: reply.body, marks_only })
-      expect again.flat_map(passage => credited(passage.depth, passage.text)) == expected
+      expect again.flat_map(passage => words_at(passage.depth, passage.text)) == expected
     }
   }
 }

@@ -1,19 +1,10 @@
 // Checks that a patch keeps its lines, whether it's quoted or the caller wrote it.
 
-import mail_reply { Answer, Choice, Format, Mailbox, Message, Options }
+import mail_reply { Answer, Format, Options }
+import ./helpers/bodies { marked }
+import ./helpers/replies { answered, from_ann, from_help, quoting, whole }
 
-const ann = Mailbox { name: "Ann", address: "ann@x.test" }
-const question = Message { from: [ann], body: "Can you fix it?" }
-
-fn reply(body: Str, quote: Choice, format: Format = :fixed, options: Options = Options {}) -> Text {
-  reply_to(Message { from: [ann], body, format }, [Answer { quote }], options)
-}
-
-fn reply_to(original: Message, answers: [Answer], options: Options = Options {}) -> Text {
-  mail_reply.build(original, [Mailbox { address: "me@x.test" }], :author, answers, options).body
-}
-
-fn marked(marks: Str, text: Str) -> Text { text.lines().map(line => "{marks}{line}\n").join("") }
+const question = from_ann("Can you fix it?")
 
 const patch = """
   @@ -1,2 +1,2 @@
@@ -37,12 +28,12 @@ const wrapped_item = """
   """
 
 test "a patch is quoted as it is, and the prose below it is wrapped" {
-  expect reply("{patch}\n\n{remark}", :whole)
-    == "Ann wrote:\n{marked("> ", patch)}>\n{marked("> ", wrapped_remark)}"
+  expect answered(from_ann("{patch}\n\n{remark}"), whole)
+    == "Ann wrote:\n{marked(patch)}>\n{marked(wrapped_remark)}"
 }
 
 test "a phrase from a quoted patch brings its whole line" {
-  expect reply(marked("> ", patch), :phrase("ssize_t")) == """
+  expect answered(from_ann(marked(patch)), quoting("ssize_t")) == """
     Ann wrote:
     [...]
     >> +static int parse(struct message *message, const char *text, ssize_t size)
@@ -52,19 +43,19 @@ test "a phrase from a quoted patch brings its whole line" {
 }
 
 test "a patch in an answer keeps its lines" {
-  expect reply_to(question, [Answer { quote: :whole, text: "Try this:\n\n{patch}" }])
+  expect answered(question, [Answer { quote: :whole, text: "Try this:\n\n{patch}" }])
     == "Ann wrote:\n> Can you fix it?\n\nTry this:\n\n{patch}\n"
 }
 
 test "a patch in the opening or the closing keeps its lines at any width" {
   for width in 1..=100 {
-    expect reply_to(question, [], Options { opening: patch, width }) == "{patch}\n"
-    expect reply_to(question, [], Options { closing: patch, width }) == "{patch}\n"
+    expect answered(question, [], Options { opening: patch, width }) == "{patch}\n"
+    expect answered(question, [], Options { closing: patch, width }) == "{patch}\n"
   }
 }
 
 test "the caller's prose above and below a patch is wrapped" {
-  expect reply_to(question, [], Options { opening: "{remark}\n\n{patch}\n\n{remark}" })
+  expect answered(question, [], Options { opening: "{remark}\n\n{patch}\n\n{remark}" })
     == "{wrapped_remark}\n{patch}\n\n{wrapped_remark}"
 }
 
@@ -76,24 +67,22 @@ test "the caller's patch has its first line, and goes on past a blank one" {
     +// {remark}
     """
 
-  expect reply_to(question, [], Options { opening }) == "{opening}\n"
+  expect answered(question, [], Options { opening }) == "{opening}\n"
 }
 
 test "a quoted patch doesn't run on into the answer" {
   answers = [Answer { quote: :whole, text: "- {remark}" }]
-  expect reply_to(Message { ..question, body: patch }, answers)
-    == "Ann wrote:\n{marked("> ", patch)}\n{wrapped_item}"
+  expect answered(from_ann(patch), answers) == "Ann wrote:\n{marked(patch)}\n{wrapped_item}"
 }
 
 test "a patch in the opening doesn't run on into the closing" {
-  expect reply_to(question, [], Options { opening: patch, closing: "- {remark}" })
+  expect answered(question, [], Options { opening: patch, closing: "- {remark}" })
     == "{patch}\n\n{wrapped_item}"
 }
 
 test "a phrase from the caller's patch brings its whole line in the next reply" {
-  body = reply_to(question, [Answer { quote: :whole, text: "Try this:\n\n{patch}" }])
-  original = Message { from: [Mailbox { name: "Help", address: "help@x.test" }], body }
-  expect reply_to(original, [Answer { quote: :phrase("ssize_t") }]) == """
+  body = answered(question, [Answer { quote: :whole, text: "Try this:\n\n{patch}" }])
+  expect answered(from_help(body), quoting("ssize_t")) == """
     Help wrote:
     [...]
     > +static int parse(struct message *message, const char *text, ssize_t size)
@@ -104,18 +93,19 @@ test "a phrase from the caller's patch brings its whole line in the next reply" 
 
 test "a line that's just \"-- \" keeps its space, and doesn't end the caller's patch" {
   closing = "@@ -1\n-- \n+{remark}\n-- \nMe\n"
-  expect reply_to(question, [], Options { closing }) == closing
+  expect answered(question, [], Options { closing }) == closing
 }
 
 test "changes of the caller's that are in no patch are wrapped" {
   above = each("@@ 1", " @@ -1", "See @@ -1", "@@ -1\nA comment.")
-  expect reply_to(question, [], Options { opening: "{above}\n- {remark}" })
+  expect answered(question, [], Options { opening: "{above}\n- {remark}" })
     == "{above}\n{wrapped_item}"
 }
 
 test "the attribution and the omission mark are never taken for a patch" {
   options = Options { attribution: "@@ -a", omission_mark: "@@ -b", width: 1 }
-  expect reply("c\n\nd", :passage(1), options: options) == "@@\n-a\n@@\n-b\n> d\n"
+  expect answered(from_ann("c\n\nd"), [Answer { quote: :passage(1) }], options)
+    == "@@\n-a\n@@\n-b\n> d\n"
 }
 
 table Sign | text: Str {
@@ -147,14 +137,12 @@ test "each line of a patch is a line of the reply, and of the reply to that" (
     + drawn.map(((sign, code)) => sign.text + code.text)
     + ["+the end"]
 
-  // In flowed text, a space before a line's text is padding.
-  padding = if marks > 0 or format != :fixed { " " } else { "" }
   above = "Here is a line so long that the next word would not have fitted on it "
-  var body = marked(">".repeat(marks) + padding, ([above] + lines).join("\n"))
+  var body = marked(([above] + lines).join("\n"), marks, format)
 
   options = Options { attribution: "", width: narrow % 100 + 1 }
   for replies in 1..=2 {
-    body = reply(body, :whole, if replies == 1 { format } else { :fixed }, options)
+    body = answered(from_ann(body, if replies == 1 { format } else { :fixed }), whole, options)
     prefix = ">".repeat(marks + replies)
     var expected = ""
     for at, line in lines {
@@ -210,7 +198,7 @@ fn draft(parts: [Part], width: Int) -> (Text, Text) {
 }
 
 fn wrapped_alone(opening: Str, width: Int) -> Text {
-  reply_to(question, [], Options { opening, width })
+  answered(question, [], Options { opening, width })
 }
 
 test "in each of the caller's texts, patches keep their lines and prose is wrapped as usual" (
@@ -226,6 +214,6 @@ test "in each of the caller's texts, patches keep their lines and prose is wrapp
 
   answers = [Answer { quote: :whole, text: one.0 }, Answer { quote: :whole, text: two.0 }]
   options = Options { opening: top.0, closing: end.0, attribution: "", width }
-  expect reply_to(Message { ..question, body: patch }, answers, options)
-    == [top.1, marked("> ", patch), one.1, two.1, end.1].join("\n")
+  expect answered(from_ann(patch), answers, options)
+    == [top.1, marked(patch), one.1, two.1, end.1].join("\n")
 }

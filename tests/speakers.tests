@@ -2,6 +2,8 @@
 // names. It knows nothing of the rules by which a thread is read.
 
 import mail_reply { Answer, Format, Mailbox, Message, Options }
+import ./helpers/bodies { marked }
+import ./helpers/replies { answered, from_help, quoting }
 
 // Where a client names the author of the message that it quotes.
 type Style = above | inside | heading
@@ -25,41 +27,33 @@ fn readable(turns: [Turn]) -> List<Turn> {
 }
 
 // Returns a speaker's message, with all that it quotes.
-fn written(turns: [Turn], speaker: Int) -> List<Text> {
-  turn = turns.get(speaker) else return ["First of {speaker}."]
+fn written(turns: [Turn], speaker: Int) -> Text {
+  turn = turns.get(speaker) else return "First of {speaker}.\n"
   earlier = written(turns, speaker + 1)
   name = "Speaker{speaker + 1}"
-  gap: List<Text> = if turn.leaves_gaps { [""] } else { [] }
+  gap = if turn.leaves_gaps { "\n" } else { "" }
 
-  var lines = List<Text>()
-  if turn.writes_above { lines += ["First of {speaker}."] + gap }
-  lines += match turn.style {
-    :above => ["{name} wrote:"] + gap + marked(earlier)
-    :inside => marked(["{name} wrote:"] + gap + earlier)
-    :heading => ["From: {name}", "Sent: Monday", "Subject: Van", ""] + earlier
+  var body = ""
+  if turn.writes_above { body += "First of {speaker}.\n{gap}" }
+  body += match turn.style {
+    :above => "{name} wrote:\n{gap}{marked(earlier)}"
+    :inside => marked("{name} wrote:\n{gap}{earlier}")
+    :heading => "From: {name}\nSent: Monday\nSubject: Van\n\n{earlier}"
   }
 
-  if turn.writes_below { lines += gap + ["Last of {speaker}."] }
-  lines
-}
-
-fn marked(lines: [Text]) -> List<Text> {
-  lines.map(line => if line.starts_with(">") { ">{line}" } else { "> {line}" })
+  if turn.writes_below { body += "{gap}Last of {speaker}.\n" }
+  body
 }
 
 fn thread(turns: [Turn], format: Format) -> Message {
   from = [Mailbox { name: "Speaker0", address: "ann@x.test" }]
-  Message { from, body: written(turns, 0).join("\n"), format }
-}
-
-fn reply(original: Message, answers: [Answer], options: Options = Options {}) -> Text {
-  mail_reply.build(original, [Mailbox { address: "me@x.test" }], :author, answers, options).body
+  Message { from, body: written(turns, 0).trim_end(), format }
 }
 
 // Quotes a speaker's words, in a thread that has had this many more replies since it was written.
 fn expect_named(original: Message, words: Str, speaker: Int, replies: Int) {
-  (above, below) = reply(original, [Answer { quote: :phrase(words) }])
-    .cut_text("\n{">".repeat(speaker + replies + 1)} {words}\n")
+  (above, below) =
+    answered(original, quoting(words)).cut_text("\n{">".repeat(speaker + replies + 1)} {words}\n")
 
   expect below is "" | "[...]\n"
   expect above.replace("\n", " ").words().filter(word => word.starts_with("Speaker")).join(" ")
@@ -114,12 +108,8 @@ test "so they do when our replies are answered again, whatever else those quoted
       var latest = thread(turns, :fixed)
       if not latest.body.contains(words) { continue }
       for earlier, others in [extras.0.first_items(4), extras.1.first_items(4)] {
-        answers = answers_to(latest, others) + [Answer { quote: :phrase(words) }]
-        latest = Message {
-          from: [Mailbox { address: "help@x.test" }],
-          body: reply(latest, answers, options),
-        }
-
+        answers = answers_to(latest, others) + quoting(words)
+        latest = from_help(answered(latest, answers, options))
         expect_named(latest, words, speaker, earlier + 1)
       }
     }
