@@ -1,3 +1,4 @@
+import /tests/helpers/drawn_headers { Entry, Person, Place, every_entry, message_of }
 import /tests/helpers/people { names, people }
 
 // Describes the recipients of a reply from "me", as "To | Cc | Bcc".
@@ -109,61 +110,42 @@ test "a bad address only matters if the reply would go to it" {
   expect reply(original, :all) fails :invalid_address("root")
 }
 
-// With few people and two spellings of each, generated headers often overlap.
-type Person = me | ann | bob | cy
-type Named { person: Person, is_shouted: Bool }
-type Header = from | reply_to | to | cc | bcc | followup_to | list_post
+// Nobody is copied in here, and "me" is our only address.
+type InHeader = Entry where it.place != :also_cc and it.person != :archive
 
-fn message_of(entries: [(Header, Named)]) -> Message {
-  var original = Message { from: [] }
-  for (header, named) in entries {
-    name = named.person.name
-    entry = people(if named.is_shouted { name.upper_ascii() } else { name })
-    match header {
-      :from => original.from += entry
-      :reply_to => original.reply_to += entry
-      :to => original.to += entry
-      :cc => original.cc += entry
-      :bcc => original.bcc += entry
-      :followup_to => original.followup_to += entry
-      :list_post => original.list_post = entry[0]
-    }
-  }
+fn persons(mailboxes: [Mailbox]) -> Text { names(mailboxes).lower_ascii().replace("@x.test", "") }
 
-  original
-}
-
-test "nobody is listed twice, exposed or dropped" (entries: List<(Header, Named)>, kind: Kind) {
+test "nobody is listed twice, exposed or dropped" (entries: List<InHeader>, kind: Kind) {
   chosen = select(message_of(entries), people("me"), kind, each(false, true)) catch e {
     expect e == if kind == :list { :not_from_a_list } else { :no_recipients }
     if kind == :all {
-      expect entries.all(((at, named)) => at is not :to | :cc or named.person == :me)
+      expect entries.all(entry => entry.place is not :to | :cc or entry.person == :me)
     }
 
     return
   }
 
-  shown = names(chosen.to + chosen.cc).lower_ascii()
-  listed = "{shown} {names(chosen.bcc).lower_ascii()}"
+  shown = persons(chosen.to + chosen.cc)
+  listed = "{shown} {persons(chosen.bcc)}"
   for person in Person.all {
-    headers = entries.filter(((_, named)) => named.person == person).map(((at, _)) => at)
+    headers = entries.filter(entry => entry.person == person).map(entry => entry.place)
     expect listed.count(person.name) <= 1
     if headers.all(at => at == :bcc) { expect not shown.contains(person.name) }
-    if kind == :all and person != :me and not entries.any(((at, _)) => at == :followup_to) {
+    if kind == :all and person != :me and not entries.any(entry => entry.place == :followup_to) {
       if headers.has(:to) or headers.has(:cc) { expect shown.contains(person.name) }
     }
   }
 }
 
 // README.md's table and NOTES.md's rules, on names. It returns none if there can be no reply.
-fn modeled(entries: [(Header, Named)], kind: Kind, received: Bool) -> List<List<Person>>? {
-  list = named_in(entries, :list_post).last_items(1).map(person => person)
+fn modeled(entries: [Entry], kind: Kind, received: Bool) -> List<List<Person>>? {
+  list = persons_in(entries, :list_post).last_items(1).map(person => person)
   if kind == :list {
     return if list.is_empty() { none } else { [list, [], []] }
   }
 
-  (from, to) = (named_in(entries, :from), named_in(entries, :to))
-  reply_to = named_in(entries, :reply_to)
+  (from, to) = (persons_in(entries, :from), persons_in(entries, :to))
+  reply_to = persons_in(entries, :reply_to)
   is_by_us = from.has(:me) and not list.has(:me) and not received
   sources: List<List<Person>> = if is_by_us { [to, reply_to, from] } else { [reply_to, from] }
   others = sources.map(source => source.filter(person => person != :me and not list.has(person)))
@@ -174,14 +156,15 @@ fn modeled(entries: [(Header, Named)], kind: Kind, received: Bool) -> List<List<
     [],
   ]
   if kind == :all {
-    followup_to = named_in(entries, :followup_to)
+    followup_to = persons_in(entries, :followup_to)
     if followup_to.any(person => person != :me) {
       wanted[0] = followup_to
     } else {
-      wanted[1] = to + named_in(entries, :cc) + (reply_to + from).filter(person => list.has(person))
+      wanted[1] =
+        to + persons_in(entries, :cc) + (reply_to + from).filter(person => list.has(person))
     }
 
-    if is_by_us { wanted[2] = named_in(entries, :bcc) }
+    if is_by_us { wanted[2] = persons_in(entries, :bcc) }
   }
 
   var seen = Set.of([Person.me])
@@ -192,34 +175,32 @@ fn modeled(entries: [(Header, Named)], kind: Kind, received: Bool) -> List<List<
   if from.has(:me) and to.has(:me) { [[:me], [], []] } else { none }
 }
 
-fn named_in(entries: [(Header, Named)], header: Header) -> List<Person> {
-  entries.filter_map(((at, named)) => if at == header { named.person } else { none })
+fn persons_in(entries: [Entry], place: Place) -> List<Person> {
+  entries.filter(entry => entry.place == place).map(entry => entry.person)
 }
 
-fn expect_modeled(entries: [(Header, Named)], kind: Kind, received: Bool) {
+fn expect_modeled(entries: [Entry], kind: Kind, received: Bool) {
   expected = modeled(entries, kind, received)
   chosen = select(message_of(entries), people("me"), kind, received) catch _ {
     expect expected is none
     return
   }
 
-  expect [chosen.to, chosen.cc, chosen.bcc].map(header => names(header).lower_ascii())
+  expect [chosen.to, chosen.cc, chosen.bcc].map(header => persons(header))
     == expected?.map(header => header.map(person => person.name).join(" "))
 }
 
-test "the recipients match a model" (entries: List<(Header, Named)>, kind: Kind) {
+test "the recipients match a model" (entries: List<InHeader>, kind: Kind) {
   expect_modeled(entries, kind, each(false, true))
 }
 
 // Generated messages are crowded, so most of the rules for a missing header are only met here.
 test "every message that names three people matches the model" {
   received = each(false, true)
-  pairs = Header.all.flat_map(
-    header => Person.all.map(person => (header, Named { person, is_shouted: false }))
-  )
-  for first, a in pairs {
-    for second, b in pairs[first..] {
-      for c in pairs[first + second..] {
+  entries = every_entry()
+  for first, a in entries {
+    for second, b in entries[first..] {
+      for c in entries[first + second..] {
         for kind in [Kind.author, :all, :list] { expect_modeled([a, b, c], kind, received) }
       }
     }

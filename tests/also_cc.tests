@@ -1,5 +1,7 @@
 // Copying people in, as a caller sees it.
 import mail_reply { Kind, Mailbox, Message, Options, Reply, build }
+import ./helpers/drawn_headers { Entry, Person, every_entry, message_of, named_in, shouted }
+import ./helpers/people { people }
 import ./helpers/replies { addressed, ann, bob, me, readers }
 
 const archive = Mailbox { address: "archive@shop.test" }
@@ -74,10 +76,6 @@ test "a note to oneself is still answered to oneself" {
     == [[me], [dana], []]
 }
 
-fn shouted(person: Mailbox) -> Mailbox {
-  Mailbox { name: "Again", address: person.address.upper_ascii() }
-}
-
 test "someone who's already listed keeps their first place, spelling and name" {
   expect readers(copying(question, :all, [shouted(ann), dana, shouted(bob), shouted(dana)]))
     == [[ann], [bob, dana], []]
@@ -126,37 +124,14 @@ test "a large crowd is copied in" {
     == [[ann], crowd[..40_000], crowd[40_000..]]
 }
 
-// With few people and two spellings of each, generated headers and copies often overlap.
-type Person = help | archive | ann | bob | dana
-type Place = from | reply_to | to | cc | bcc | followup_to | list_post | also_cc
-type Entry { place: Place, person: Person, is_shouted: Bool = false }
-
-fn named_in(entries: [Entry], place: Place) -> List<Mailbox> {
-  entries.filter(entry => entry.place == place).map(entry => {
-    plain = Mailbox { address: "{entry.person.name}@shop.test" }
-    if entry.is_shouted { shouted(plain) } else { plain }
-  })
-}
-
 fn lists(mailboxes: [Mailbox], person: Mailbox) -> Bool {
   mailboxes.any(each => each.address.lower_ascii() == person.address.lower_ascii())
 }
 
-// Compares a reply with what the ticket and NOTES.md make of the one that has nobody copied in.
+// Compares a reply with what README.md and NOTES.md make of the one that has nobody copied in.
 fn expect_modeled(entries: [Entry], kind: Kind, plain: Options) {
-  original = Message {
-    from: named_in(entries, :from),
-    reply_to: named_in(entries, :reply_to),
-    to: named_in(entries, :to),
-    cc: named_in(entries, :cc),
-    bcc: named_in(entries, :bcc),
-    followup_to: named_in(entries, :followup_to),
-    list_post: named_in(entries, :list_post).first().map(list => list),
-    subject: "Order 7",
-    message_id: "2@x.test",
-  }
-
-  own = [me, archive]
+  original = Message { ..message_of(entries), subject: "Order 7", message_id: "2@x.test" }
+  own = people("me archive")
   options = Options { ..plain, also_cc: named_in(entries, :also_cc) }
   anyway = build(original, own, kind, [], plain) catch problem {
     _ = build(original, own, kind, [], options) catch e {
@@ -167,9 +142,12 @@ fn expect_modeled(entries: [Entry], kind: Kind, plain: Options) {
     panic("copying someone in got past a failure")
   }
 
-  visible = [Place.from, :reply_to, :to, :cc, :followup_to].flat_map(
-    place => named_in(entries, place)
-  ) + named_in(entries, :list_post).first_items(1)
+  visible = original.from
+    + original.reply_to
+    + original.to
+    + original.cc
+    + original.followup_to
+    + named_in(entries, :list_post).last_items(1)
 
   var cc = copy anyway.cc, bcc = copy anyway.bcc
   for copied in options.also_cc {
@@ -213,9 +191,9 @@ test "copying people in matches a model" (entries: List<Entry>, kind: Kind) {
 test "copying one person in matches the model, for an author and any two more names" {
   options = Options { received: each(false, true) }
   kind = each(Kind.author, :all, :list)
-  author = Entry { place: :from, person: each(Person.help, :ann) }
-  copied = Entry { place: :also_cc, person: each(Person.archive, :ann, :dana), is_shouted: true }
-  entries = Place.all.flat_map(place => Person.all.map(person => Entry { place, person }))
+  author = Entry { place: :from, person: each(Person.me, :ann) }
+  copied = Entry { place: :also_cc, person: each(Person.archive, :ann, :cy), is_shouted: true }
+  entries = every_entry()
   for at, first in entries {
     for second in entries[at..] {
       expect_modeled([author, first, second, copied], kind, options)
