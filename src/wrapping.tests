@@ -15,7 +15,7 @@ test "a word that looks like a quote mark never begins a line" {
   expect wrapped(1, "if size > 5 then", 10) == "> if\n> size > 5\n> then\n"
 }
 
-test "nor does one that only has something invisible before it" {
+test "a quote mark never begins a line, even with something invisible before it" {
   gap = each("\u{200b}", "\u{a0}", "\u{a0} ")
   expect wrapped(1, "elephants {gap}> five", 10) == "> elephants {gap}>\n> five\n"
 }

@@ -31,12 +31,12 @@ test "those who are copied in come last in Cc, in the caller's order" {
   expect cc_header(reply) == "bob@x.test, eve@shop.test, Dana <dana@shop.test>"
 }
 
-test "Mail-Followup-To doesn't keep them out" {
+test "Mail-Followup-To doesn't keep out those who are copied in" {
   expect readers(copying(Message { ..question, followup_to: [bob] }, :all, [dana]))
     == [[bob], [dana], []]
 }
 
-test "a reply to the list also goes to them" {
+test "a reply to the list also goes to those who are copied in" {
   original = Message { from: [ann], to: [dev], list_post: dev }
   expect readers(copying(original, :list, [dana])) == [[dev], [dana], []]
 }
@@ -46,7 +46,7 @@ test "one of our own addresses can be copied in" {
   expect reply.from == me and readers(reply) == [[ann], [archive], []]
 }
 
-test "their names are written like any other recipient's" {
+test "the names of those who are copied in are written like any other recipient's" {
   expect cc_header(copying(question, :author, [Mailbox { ..dana, name: "Lee, Dana" }]))
     == `"Lee, Dana" <dana@shop.test>`
   expect cc_header(copying(question, :author, [Mailbox { ..dana, name: "=?x\r\nBcc: spy" }]))
@@ -58,7 +58,7 @@ test "an unsafe address is refused, even as another spelling of one that the rep
   expect copying(question, :author, [dana, Mailbox { address }]) fails :invalid_address(address)
 }
 
-test "they don't make up for having nobody to reply to" {
+test "those who are copied in don't make up for having nobody to reply to" {
   original = Message { from: [me], to: [dev], list_post: dev }
   expect copying(original, :author, []) fails :no_recipients
   expect copying(original, :author, [
@@ -66,12 +66,12 @@ test "they don't make up for having nobody to reply to" {
   ]) fails :no_recipients
 }
 
-test "they don't move up to an empty To, or keep anyone else from doing so" {
+test "those who are copied in don't move up to an empty To, or keep anyone else from doing so" {
   expect readers(copying(Message { from: [me], bcc: [bob] }, :all, [dana])) == [[], [dana], [bob]]
   expect readers(copying(Message { from: [me], cc: [bob] }, :all, [dana])) == [[bob], [dana], []]
 }
 
-test "a note to oneself is still answered to oneself" {
+test "a note to oneself is answered to oneself, whoever is copied in" {
   expect readers(copying(Message { from: [me], to: [me] }, :author, [me, dana]))
     == [[me], [dana], []]
 }
@@ -86,7 +86,7 @@ test "someone hidden stays in Bcc, if the reply has them there" {
   expect readers(copying(original, :all, [shouted(dana), eve])) == [[ann], [eve], [dana, bob]]
 }
 
-test "someone hidden can't be copied in otherwise, even if we may reveal ourselves" {
+test "someone hidden can't be copied in unless the reply has them in Bcc, even if we may reveal ourselves" {
   original = Message { ..question, bcc: [dana, archive], list_post: dev }
   hidden = shouted(each(dana, archive))
   options = Options { also_cc: [eve, hidden], received: each(false, true), may_reveal_self: true }

@@ -30,7 +30,7 @@ test "a name that a reply brought from a heading still introduces its speaker's 
   )
 }
 
-test "so do the names from a longer history" {
+test "each name that a reply brought from nested headings still introduces its speaker's words" {
   first = slashed(
     "Ann wrote: / [...] / > From: Bob / [...] / >> From: Carol / [...] / >>> Ship on Friday."
   )
@@ -49,7 +49,7 @@ test "a name from a heading lasts at any width, however much of the heading was 
   }
 }
 
-test "it lasts if flowed text had run the heading's lines together" {
+test "a name from a heading lasts if flowed text had run the heading's lines together" {
   body = "See below.\n\nFrom: Bob{each("", " ")}\nSent: Monday{each("", " ")}\nSubject: Van\n\nYes."
   answers = each(quoting("Yes."), whole)
   first = answered(from_ann(body, :flowed), answers)
@@ -72,7 +72,7 @@ test "wrapping doesn't give Ann's threat to a colleague whom she mentions" {
   }
 }
 
-test "a phrase may still begin or end beside such a word" {
+test "a phrase may still begin or end beside \"wrote:\"" {
   expect answered(from_ann(threat), quoting("no refunds."))
     == lines("Ann wrote: / [...] / > no refunds. / [...]")
   expect answered(from_ann(threat), quoting("colleague wrote:"))
@@ -121,7 +121,7 @@ test "wrapping makes no introduction, in quoted words or in ours" (
   expect introductions(answered(from_help(first), apart, Options { attribution: "" })).is_empty()
 }
 
-test "nor does the break where a choice ends, if no answer goes there" (
+test "the break where a choice ends makes no introduction, if no answer goes there" (
   before: List<Word>,
   after: List<Word>,
 ) {

@@ -17,7 +17,7 @@ test "a domain with a stray dot can't be copied in" {
   expect copying(address) fails :invalid_address(address)
 }
 
-test "it's only refused if the reply needs it" {
+test "a domain with a stray dot is only refused if the reply needs it" {
   original = Message { ..question, cc: [dotted] }
   expect addressed(original, :all) fails :invalid_address(dotted.address)
   expect addressed(original, :author).recipients() == [ann]

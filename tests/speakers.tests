@@ -96,7 +96,7 @@ fn answers_to(original: Message, extras: [Extra]) -> List<Answer> {
     })
 }
 
-test "so they do when our replies are answered again, whatever else those quoted" (
+test "quoted words keep their speakers when our replies are answered again, whatever else those quoted" (
   drawn: List<Turn>,
   extras: (List<Extra>, List<Extra>),
 ) {

@@ -50,7 +50,7 @@ test "a paragraph is read the same wherever it was split" (
     == mail_reply.passages(flowed(split(paragraph, [], marks)))
 }
 
-test "the words of a line that looks quoted are whole too" (
+test "the words of a line that looks quoted are whole, wherever they were split" (
   words: List<Word>,
   lengths: List<Length>,
   marks: Marks,

@@ -22,6 +22,18 @@ pub const late_order = """
   Is it late?
   """
 
+pub const debate = """
+  Bob wrote:
+  > Carol wrote:
+  >> Ship on Friday.
+  > Too early.
+  I agree.
+  >> Use the van.
+  Dan wrote:
+  >> Paint it red.
+  No.
+  """
+
 // Makes a body from lines that have " / " between them.
 pub fn slashed(lines: Str) -> Text { lines.replace(" / ", "\n") }
 
