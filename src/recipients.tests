@@ -58,6 +58,17 @@ test "Mail-Followup-To says who is in a reply to all" {
   expect reply(original, :author) == "ann"
 }
 
+test "a Mail-Followup-To that only names us is ignored" {
+  original = Message {
+    from: people("ann"),
+    to: people("me"),
+    cc: people("bob"),
+    followup_to: people("me"),
+  }
+
+  expect reply(original, :all) == "ann | bob"
+}
+
 test "a follow-up to our own message goes to its readers, and blind copies stay blind" {
   original = Message {
     from: people("me"),

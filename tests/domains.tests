@@ -28,6 +28,11 @@ test "a final dot still makes no other address, and dots before the @ are still 
   expect copying("da..na@shop.example").cc == [Mailbox { address: "da..na@shop.example" }]
 }
 
+test "our own address is recognized with a final dot, and the reply comes from it without one" {
+  reply = addressed(Message { ..question, to: [Mailbox { address: "{me.address}." }] }, :all)
+  expect reply.from == me and reply.recipients() == [ann]
+}
+
 // What a domain is written with, and what that is once it's converted to ASCII by any version of
 // IDNA. The older one drops a joiner.
 table Piece   | written: Str | converted: Str {

@@ -1,8 +1,8 @@
 // Checks that a patch keeps its lines, whether it's quoted or the caller wrote it.
 
 import mail_reply { Answer, Format, Options }
-import ./helpers/bodies { marked }
-import ./helpers/replies { answered, from_ann, from_help, quoting, whole }
+import ./helpers/bodies { marked, slashed }
+import ./helpers/replies { answered, from_ann, from_help, latest, quoting, whole }
 
 const question = from_ann("Can you fix it?")
 
@@ -40,6 +40,28 @@ test "a phrase from a quoted patch brings its whole line" {
     [...]
 
     """
+}
+
+test "a phrase from a patch below a heading brings its whole line, and the heading's name" {
+  long_line = patch.lines()[2]
+  body = slashed(
+    "See below. /  / From: Bob / Sent: Monday / Subject: Fix /  / @@ -1 +1 @@ / {long_line} /  \{"
+  )
+
+  expect answered(from_ann(body), quoting("ssize_t"))
+    == slashed("Ann wrote: / [...] / > From: Bob / [...] / >> {long_line} / [...]\n")
+}
+
+test "a signature begins below a patch, though its line begins as a patch's does" {
+  expect answered(from_ann("Here.\n\n@@ -1 +1 @@\n-a\n+b\n-- \n2.43.0\n"), latest)
+    == slashed("Ann wrote: / > Here. / > / > @@ -1 +1 @@ / > -a / > +b / [...]\n")
+}
+
+test "a line with a mark ends a patch, whether it's quoted or the caller wrote it" {
+  expect answered(from_ann("@@ -1 +1 @@\n> - one two three"), whole, Options { width: 12 })
+    == slashed("Ann wrote: / > @@ -1 +1 @@ / >> - one two / >>   three\n")
+  expect answered(question, [], Options { opening: "@@ -1 +1 @@\n> x\n- one two three", width: 12 })
+    == "@@ -1 +1 @@\n > x\n- one two\n  three\n"
 }
 
 test "a patch in an answer keeps its lines" {
