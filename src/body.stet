@@ -1,17 +1,17 @@
 // Lays out a reply's body: the chosen passages, the answers between them, and what was left out.
 
+import ./block { Block, credits_in }
 import ./choices { Choice, Index, Spot }
 import ./credits
-import ./headings
 import ./intended
 import ./introductions
+import ./misreading
 import ./passages { Passage }
 import ./plain_text
 import ./problem { Problem }
 import ./quote_marks { is_blank }
 import ./roles { Role }
 import ./shape
-import ./wrapping { Block, credits_in }
 
 // New text, and the part of the original that it follows. With no text, that part is just quoted.
 pub data Answer { quote: Choice, text: Text = "" }
@@ -237,8 +237,8 @@ fn add_quotation(edit blocks: List<Block>, original: [Passage], start: Spot, end
     text = passage.text[at.offset..stop]
     proof intended.advanced(original, at, stop)
     spec added += credits.of_text(depth, text)
-    is_from_line = passage.role == :introduction and headings.is_from(passage.text)
-    block = Block { depth, text, is_preformatted: passage.is_preformatted, is_from_line }
+    least_width = misreading.least_width(passage)
+    block = Block { depth, text, is_preformatted: passage.is_preformatted, least_width }
     if at.offset > 0 { resume(edit blocks, block, passage.role) } else { blocks.push(block) }
     at = Spot { passage: at.passage + 1 }
   }
@@ -250,7 +250,7 @@ fn resume(edit blocks: List<Block>, take more: Block, role: Role) {
 
   if edit blocks.last() is some(above)
       and above.depth == more.depth
-      and is_misread_apart(above.text, more.text, role) {
+      and not misreading.allows_cut(above.text, more.text, role) {
     proof credits.joined(above.depth, above.text, more.text)
 
     // allow(slow-guard): each cut comes from a phrase, and finding that has already read the passage.
@@ -258,14 +258,6 @@ fn resume(edit blocks: List<Block>, take more: Block, role: Role) {
   } else {
     blocks.push(more)
   }
-}
-
-// Neither piece may look like an introduction. Nor may one of a heading have only no-break spaces,
-// since it would be read as the blank line that ends the heading.
-fn is_misread_apart(before: Str, after: Str, role: Role) -> Bool {
-  roles.ends_introduction(before.trim_end())
-    or headings.is_from(after)
-    or (role is :introduction | :heading and (is_blank(before) or is_blank(after)))
 }
 
 // Adds new text with a blank line on each side.

@@ -1,54 +1,31 @@
 // Writes paragraphs as lines, each with its paragraph's quote marks.
 
 import unicode
+import ./block { Block, credits_in }
 import ./credits
-import ./headings
-import ./passages { narrowest_wrap }
+import ./misreading { Risks, Survey }
 import ./quote_marks
-import ./roles
 import ./shape
 
 // The columns in a line, including its quote marks.
 pub type Width = Int where it >= 1
 
-// A paragraph of the reply. One with no text is a blank line.
-pub data Block {
-  depth: Size,
-  text: Text = "",
-  is_preformatted: Bool = false,
-  is_from_line: Bool = false,  // It names the speaker in a heading.
-} where not text.has('\n')
-
-// What a block's rows could be taken for when the reply is read, if they began with a label.
-data Risks { heading: Bool, cut_heading: Bool }
-
 // Returns the blocks as lines that each end with a line feed.
 pub fn write(blocks: [Block], width: Width) -> Text {
   claim credits.of_body(result) == credits_in(blocks)
 
-  // Wrapping mustn't make a heading, which would deepen the words below it for the reply's readers.
-  risks_heading = headings.has_every_label(blocks.map(block => block.text[..]))
-  deepest = blocks.max_by(block => block.depth)?.depth else 0
-
+  survey = Survey(blocks)
   var body = ""
   for at, block in blocks {
-    risks = Risks { heading: risks_heading, cut_heading: block.depth < deepest }
-    stays_whole = block.is_preformatted or (risks.heading and is_rule_above_from(blocks, at))
+    stays_whole = block.is_preformatted or not survey.allows_wrapping(blocks, at)
     add_rows(
       edit body,
       block.depth,
-      if stays_whole { [block.text] } else { rows(block, width, risks) },
+      if stays_whole { [block.text] } else { rows(block, width, survey.risks(block)) },
     )
   }
 
   body
-}
-
-// If such a rule were wrapped, the "From:" below it would no longer open its quotation.
-fn is_rule_above_from(blocks: [Block], at: Size) -> Bool {
-  shape.is_rule(blocks[at].text)
-    and blocks.get(at + 1) is some(next)
-    and headings.is_from(next.text)
 }
 
 fn add_rows(edit body: Text, depth: Size, rows: [Text]) {
@@ -80,12 +57,9 @@ fn rows(block: Block, width: Width, risks: Risks) -> List<Text> {
   hang = shape.margin_width(text)
   marks = if block.depth == 0 { 0 } else { block.depth + 1 }
 
-  // Shorter rows wouldn't be joined when the reply is read, so the name would be cut off.
-  columns = if block.is_from_line { max(width, narrowest_wrap) } else { width }
-
   // A row may hold as much as its margin, even past the width. Otherwise a deep quotation would get
   // a line of marks for every word, and a small message could make a huge reply.
-  room = max(columns - marks, marks + 2 * hang)
+  room = max(max(width, block.least_width) - marks, marks + 2 * hang)
 
   var rows = List<Text>(), start: Size = 0
   for end in row_starts(text, room, hang, risks) {
@@ -124,34 +98,22 @@ fn indented(text: Str, columns: Int) -> Text {
 // for a row isn't split, since it may be a link.
 fn row_starts(text: Str, room: Int, hang: Int, risks: Risks) -> List<Size> {
   var points = shape.break_points(text)
-  points.retain(at => at == 0 or may_break(text[..at], text[at..], risks))
+  points.retain(at => at == 0 or risks.allow_break(text[..at], text[at..]))
 
-  // A row of no-break spaces would be read as blank, and could end a heading so that it deepened
-  // the rows below.
-  var starts = List<Size>(), used = 0, needs_word = risks.heading
+  var starts = List<Size>(), used = 0, may_end_row = false
   for index, start in points {
     piece = text[start..points.get(index + 1) else text.size]
-    if index > 0 and not needs_word and used + unicode.display_width(piece.trim_end()) > room {
+    if may_end_row and used + unicode.display_width(piece.trim_end()) > room {
       starts.push(start)
       used = hang
-      needs_word = risks.heading
+      may_end_row = false
     }
 
     used += unicode.display_width(piece)
-    needs_word = needs_word and quote_marks.is_blank(piece)
+    may_end_row = may_end_row or risks.allow_line(piece)
   }
 
-  if needs_word { _ = starts.pop() }
+  // A last row that can't stand alone stays on the one above.
+  if not may_end_row { _ = starts.pop() }
   starts
-}
-
-// A break mustn't make an introduction, which would take the real speaker's place, or a heading.
-fn may_break(before: Str, after: Str, risks: Risks) -> Bool {
-  not roles.ends_introduction(before.trim_end())
-    and not (risks.cut_heading and headings.is_from(after))
-    and not (risks.heading and headings.begins_with_label(after))
-}
-
-pub spec fn credits_in(blocks: [Block]) -> [credits.Credit] {
-  blocks.flat_map(block => credits.of_text(block.depth, block.text))
 }
