@@ -10,6 +10,7 @@ import ./src/credits
 import ./src/headings
 import ./src/inert { is_inert }
 import ./src/intended
+import ./src/joining
 import ./src/mailbox
 import ./src/message
 import ./src/passages as reading
@@ -76,13 +77,13 @@ pub fn passages(original: Message) -> List<Passage> {
   spec lines = plain_text.lines(original.body)
   spec places = headings.places(lines, original.format, original.marks_only)
 
-  claim reading.credited(result) == reading.said(lines, places, original.format)
+  claim reading.credited(result) == joining.said(lines, places, original.format)
   claim if original.marks_only or not headings.mentions_from(lines) {
     reading.credited(result)
       == lines.flat_map(line => credits.of_original_line(line, original.format == :fixed, 0))
   }
 
-  proof reading.said_by_marks(lines, places, original.format)
+  proof joining.said_by_marks(lines, places, original.format)
   reading.read(original.body, original.format, original.marks_only)
 }
 

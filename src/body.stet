@@ -277,11 +277,12 @@ fn add_section(edit blocks: List<Block>, text: Str) {
 fn mark_patches(edit lines: List<Block>) {
   claim credits_in(lines) == credits_in(old lines)
 
-  var is_patch = false
+  var follows_patch = false
   for edit line in lines {
     if is_blank(line.text) { continue }
-    is_patch = shape.begins_hunk(line.text) or (is_patch and shape.continues_hunk(line.text))
+    is_patch = shape.is_in_patch(line.text, follows_patch)
     if is_patch { line.is_preformatted = true }
+    follows_patch = is_patch
   }
 }
 

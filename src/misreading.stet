@@ -7,7 +7,8 @@
 
 import ./block { Block }
 import ./headings
-import ./passages { Passage, narrowest_wrap }
+import ./joining
+import ./passages { Passage }
 import ./quote_marks { is_blank }
 import ./roles { Role }
 import ./shape
@@ -80,5 +81,9 @@ pub fn Survey.allows_wrapping(self, blocks: [Block], at: Size) -> Bool {
 // A heading's "From:" line needs rows that are long enough to be joined again when the reply is
 // read. Otherwise only its first row would be the introduction, and the name would be cut off.
 pub fn least_width(passage: Passage) -> u8 {
-  if passage.role == :introduction and headings.is_from(passage.text) { narrowest_wrap } else { 1 }
+  if passage.role == :introduction and headings.is_from(passage.text) {
+    joining.narrowest_wrap
+  } else {
+    1
+  }
 }

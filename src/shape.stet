@@ -39,11 +39,14 @@ pub fn is_preformatted(text: Str) -> Bool {
     or (indent(text) >= 4 and not is_list_item(text))
 }
 
-pub fn begins_hunk(text: Str) -> Bool { text.starts_with("@@ -") }
+// Returns true if a line that isn't blank begins a patch, or goes on with one that's just above it.
+pub fn is_in_patch(text: Str, follows_patch: Bool) -> Bool {
+  text.starts_with("@@ -") or (follows_patch and continues_patch(text))
+}
 
-// A hunk has changes, context, and notes such as "\ No newline at end of file". Some clients turn
+// A patch has changes, context, and notes such as "\ No newline at end of file". Some clients turn
 // the space before a line of context into a no-break one.
-pub fn continues_hunk(text: Str) -> Bool {
+fn continues_patch(text: Str) -> Bool {
   text.get(0) is some('+' | '-' | ' ' | '\t' | '\\') or text.starts_with("\u{a0}")
 }
 
