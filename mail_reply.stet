@@ -7,6 +7,7 @@ import ./src/body
 import ./src/choices
 import ./src/copies
 import ./src/credits
+import ./src/excerpts
 import ./src/headings
 import ./src/inert { is_inert }
 import ./src/intended
@@ -31,7 +32,7 @@ pub type Kind = recipients.Kind
 pub type Passage = reading.Passage
 pub type Role = roles.Role
 pub type Choice = choices.Choice
-pub type Answer = body.Answer
+pub type Answer = excerpts.Answer
 pub type Problem = problem.Problem
 pub type Width = wrapping.Width
 pub type MaxReferences = threading.MaxReferences
@@ -186,12 +187,16 @@ pub fn build(
 
   claim if succeeds {
     credits.of_body(result.body)
-      == intended.reply(passages(original), body.excerpts(passages(original), answers), body.Frame {
-        opening: options.opening,
-        attribution: options.attribution else usual_attribution(original),
-        omission_mark: options.omission_mark,
-        closing: options.closing,
-      })
+      == intended.reply(
+        passages(original),
+        excerpts.select(passages(original), answers),
+        body.Frame {
+          opening: options.opening,
+          attribution: options.attribution else usual_attribution(original),
+          omission_mark: options.omission_mark,
+          closing: options.closing,
+        },
+      )
   }
 
   anyway = recipients.select(original, own, kind, options.received)

@@ -1,8 +1,9 @@
 // Says what a reply's body has to hold, character by character, and at what depth.
 
-import ./body { Excerpt, Frame }
+import ./body { Frame }
 import ./choices { Spot }
 import ./credits { Credit }
+import ./excerpts { Excerpt }
 import ./passages { Passage }
 import ./plain_text
 
