@@ -97,9 +97,18 @@ pub fn build(
   answers: [Answer],
   options: Options = Options {},
 ) -> Reply fails Problem {
+  // The reply goes to somebody, and comes from us.
   claim if succeeds { result.to.size + result.cc.size + result.bcc.size > 0 }
   claim if succeeds and options.also_cc.is_empty() { result.to.size + result.bcc.size > 0 }
+  claim if succeeds {
+    any each in own { each.address == result.from.address }
+  }
+
+  // Nobody is listed twice.
   claim if succeeds { mailbox.has_no_repeats(result.to + result.cc + result.bcc) }
+
+  // Someone who got a blind copy is in no visible header, apart from From if we have no other
+  // address.
   claim if succeeds {
     every reader in result.to + result.cc { not message.is_hidden(original, reader.address) }
   }
@@ -109,23 +118,26 @@ pub fn build(
       and every each in own { message.is_hidden(original, each.address) }
   }
 
-  claim if succeeds {
-    any each in own { each.address == result.from.address }
-  }
-
-  // Unless we agree, nobody hears from a blind copy but the author who sent it.
+  // If we got a blind copy, only its author hears from us unless we agree. Nor does anyone else
+  // learn an address of ours that the message didn't show, list mail aside.
   claim if succeeds and sender.is_unseen(original, own) and not options.may_reveal_self {
     kind == :author and every reader in result.to + result.cc + result.bcc {
       mailbox.has_key(original.from, mailbox.key(reader.address))
     }
   }
 
-  // Nor does anyone else learn an address of ours that the message didn't show, list mail aside.
   claim if succeeds and original.list_post is none and not options.may_reveal_self {
     message.shows(original, mailbox.key(result.from.address))
       or every reader in result.to + result.cc + result.bcc {
         mailbox.has_key(original.from, mailbox.key(reader.address))
       }
+  }
+
+  // Each kind of reply stays among those it's meant for.
+  claim if succeeds {
+    recipients.is_contained(
+      original, own, kind, options.received, options.also_cc, result.to, result.cc, result.bcc,
+    )
   }
 
   // A reply to all leaves out no visible reader but us, unless the author asked for that.
@@ -137,10 +149,19 @@ pub fn build(
     }
   }
 
-  claim if succeeds {
-    recipients.is_contained(
-      original, own, kind, options.received, options.also_cc, result.to, result.cc, result.bcc,
-    )
+  // Mail that came in can't have our reply sent to its Bcc, or a private one to its other readers.
+  // Nor can it keep the answer from a customer in Reply-To, whatever From says.
+  claim if succeeds and options.received { result.bcc.size == 0 }
+  claim if succeeds and options.received and kind == :author {
+    every reader in result.to + result.cc {
+      mailbox.has_key(original.reply_to, mailbox.key(reader.address))
+        or mailbox.has_key(original.from, mailbox.key(reader.address))
+        or mailbox.has_key(options.also_cc, mailbox.key(reader.address))
+    }
+  }
+
+  claim if succeeds and options.received {
+    recipients.reaches_reply_to(original, own, kind, result.to)
   }
 
   // Everyone who's copied in gets the reply, as well as those who would anyway.
@@ -153,21 +174,6 @@ pub fn build(
   claim if succeeds {
     recipients.select(original, own, kind, options.received) returns usual
       and copies.is_added(original, usual, options.also_cc, result.to, result.cc, result.bcc)
-  }
-
-  // Mail that came in can't have our reply sent to its Bcc, or a private one to its other readers.
-  claim if succeeds and options.received { result.bcc.size == 0 }
-  claim if succeeds and options.received and kind == :author {
-    every reader in result.to + result.cc {
-      mailbox.has_key(original.reply_to, mailbox.key(reader.address))
-        or mailbox.has_key(original.from, mailbox.key(reader.address))
-        or mailbox.has_key(options.also_cc, mailbox.key(reader.address))
-    }
-  }
-
-  // Nor can it keep the answer from a customer in Reply-To, whatever From says.
-  claim if succeeds and options.received {
-    recipients.reaches_reply_to(original, own, kind, result.to)
   }
 
   // Every kind of reply stays in its thread.
@@ -185,6 +191,7 @@ pub fn build(
     result.references.first() == root
   }
 
+  // The body has just what was chosen and answered, in order, and each word at its proper depth.
   claim if succeeds {
     credits.of_body(result.body)
       == intended.reply(

@@ -17,15 +17,7 @@ pub fn extend(
   references: [Text],
   limit: MaxReferences,
 ) -> Thread {
-  claim if succeeds { result.references.size <= limit }
-  claim if succeeds and result.in_reply_to is some(id) { result.references.last() == id }
-  claim if succeeds { result.in_reply_to == read_id(message_id) }
-  claim if succeeds and read_ids(references).first() is some(root) and root != result.in_reply_to {
-    result.references.first() == root
-  }
-
-  claim if succeeds { are_safe(result.references) }
-  claim if succeeds { result.in_reply_to == id_in(message_id) }
+  // The chain is as long as its limit allows, from the thread's first message to the parent.
   claim if succeeds {
     keeps_ends(result.references, whole_chain(message_id, in_reply_to, references), limit)
   }
@@ -35,6 +27,12 @@ pub fn extend(
       and root != result.in_reply_to {
     result.references.first() == root
   }
+
+  claim if succeeds { result.in_reply_to == id_in(message_id) }
+  claim if succeeds and result.in_reply_to is some(id) { result.references.last() == id }
+
+  // No ID can add a header.
+  claim if succeeds { are_safe(result.references) }
 
   parent = read_id(message_id)
   var ancestors = read_ids(references)
