@@ -11,7 +11,7 @@ pub data Message {
   cc: List<Mailbox> = [],
   bcc: List<Mailbox> = [],
   followup_to: List<Mailbox> = [],  // The Mail-Followup-To header.
-  list_post: Mailbox? = none,       // The address in the List-Post header, without its "mailto:".
+  list_post: Mailbox? = none,       // The List-Post header's address, with no "mailto:" or query.
   subject: Text = "",
   date: Text = "",        // As it should read in "On …, Ann wrote:".
   message_id: Text = "",  // IDs may have their angle brackets or not.
