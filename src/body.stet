@@ -114,7 +114,6 @@ fn resume(edit blocks: List<Block>, take more: Block, role: Role) {
 fn add_section(edit blocks: List<Block>, text: Str) {
   claim credits_in(blocks) == credits_in(old blocks) + intended.unquoted(text)
 
-  proof credits.no_ink(0, [])
   section = own_words.with_patches(text)
   if section.is_empty() { return }
   if blocks.last() is some(above) and not above.text.is_empty() { blocks.push(Block { depth: 0 }) }

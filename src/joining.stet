@@ -68,7 +68,6 @@ fn begin(first: Source, place: Place, follows_blank: Bool) -> Passage {
     == credits.of_text(first.line.depth, first.line.text)
 
   Line { depth, text } = first.line
-  proof credits.trimmed(depth, text)
   Passage {
     depth,
     text: text.trim_end(),
