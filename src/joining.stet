@@ -73,7 +73,7 @@ fn begin(first: Source, place: Place, follows_blank: Bool) -> Passage {
     text: text.trim_end(),
     role: roles.by_first_line(text, place.part),
     follows_blank,
-    is_preformatted: first.look == :patch or shape.is_preformatted(text),
+    is_preformatted: first.look != :prose or shape.is_code_or_table(text),
     added_depth: place.added_depth,
   }
 }

@@ -25,7 +25,8 @@ pub type Risks {
   split_heading: Bool,
 }
 
-pub fn Risks.allow_break(self, before: Str, after: Str) -> Bool {
+// This is inline because wrapping asks it for every word.
+pub inline fn Risks.allow_break(self, before: Str, after: Str) -> Bool {
   // A line that ends with "wrote:" is an introduction wherever it is, so that's always a risk.
   not roles.ends_introduction(before.trim_end())
     and not (@cut_heading and headings.is_from(after))

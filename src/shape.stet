@@ -32,11 +32,10 @@ pub fn may_be_quotation(text: Str) -> Bool {
 }
 
 // Returns true for a line that was laid out by hand, which wrapping would spoil.
-pub fn is_preformatted(text: Str) -> Bool {
-  may_be_quotation(text)
-    or text.has('\t')
-    or text.trim().contains("   ")
-    or (indent(text) >= 4 and not is_list_item(text))
+pub fn is_preformatted(text: Str) -> Bool { may_be_quotation(text) or is_code_or_table(text) }
+
+pub fn is_code_or_table(text: Str) -> Bool {
+  text.has('\t') or text.trim().contains("   ") or (indent(text) >= 4 and not is_list_item(text))
 }
 
 // Returns true if a line that isn't blank begins a patch, or goes on with one that's just above it.
